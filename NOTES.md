@@ -1,0 +1,17 @@
+# Notes
+
+## Open questions
+- SPEC.md doesn't give the supported degree. It's 100,000 here, ten times what today's sky maps use.
+- SPEC.md doesn't give a convention. The harmonics are orthonormal, with the Condon-Shortley sign,
+  and the pattern is real, as in HEALPix.
+- SPEC.md doesn't say what kind of number a ring holds. It's an F64, so a ring's value that is itself
+  below 5e-324 is rounded to zero, at the very end. A single harmonic keeps its scale, however small.
+
+## Rules that must always hold
+1. A starting term that isn't zero never becomes zero because it's too small.
+2. A harmonic has exactly the same value at mirrored latitudes, or exactly the opposite one.
+3. A request beyond the supported degree is refused, and one within it isn't refused for its degree.
+4. A ring's values have the same bits, whatever other rings are asked for, and in whatever order.
+5. The values are those of the true harmonics, to the accuracy that README.md gives, even where the
+   recurrence starts far below the smallest float.
+6. No value is ever infinite or NaN. What can't be worked out is refused.
