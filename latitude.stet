@@ -1,0 +1,75 @@
+// A latitude is a hemisphere and a parallel. The recurrence only ever sees the parallel, which is
+// why mirrored latitudes agree exactly.
+
+import math { pi }
+import ./refusal { Refusal }
+import ./scaled { Scaled }
+
+// Half the cosine of twice a latitude, times -2^62. That's sin^2 - 1/2, which is the variable of
+// the recurrence. It runs from the bottom of its range at the equator to the top at a pole.
+internal type Height = Int where -(1 << 61) <= it <= 1 << 61
+
+// A distance from the equator, in either hemisphere. Its sine and cosine aren't negative.
+internal data Parallel { sine: Scaled, cosine: Scaled, height: Height }
+
+pub type Latitude { internal readonly parallel: Parallel, internal readonly is_south: Bool }
+
+pub Latitude is Equal
+
+// Takes -90 to 90, with north positive. Both ends are exactly the poles.
+pub fn Latitude.from_degrees(degrees: F64) -> Latitude fails Refusal {
+  angle = degrees.abs()
+  if not (angle <= 90.0) { fail :bad_latitude }
+
+  // A tiny angle is its own sine, and could underflow if it were converted as a float.
+  sine = if angle < 1e-100 {
+    Scaled.from_float(angle).times(Scaled.from_float(pi / 180.0))
+  } else {
+    Scaled.from_float(angle.to_radians().sin())
+  }
+
+  // Near a pole this subtraction is exact, so a small cosine keeps all of its digits.
+  cosine = if angle > 45.0 { (90.0 - angle).to_radians().sin() } else { angle.to_radians().cos() }
+  Latitude { parallel: Parallel.new(sine, Scaled.from_float(cosine)), is_south: degrees < 0.0 }
+}
+
+// Takes -pi/2 to pi/2, with north positive. No float is exactly pi/2, so this can't give a pole.
+pub fn Latitude.from_radians(radians: F64) -> Latitude fails Refusal {
+  angle = radians.abs()
+  if not (angle <= pi / 2.0) { fail :bad_latitude }
+
+  parallel = Parallel.new(Scaled.from_float(angle.sin()), Scaled.from_float(angle.cos()))
+  Latitude { parallel, is_south: radians < 0.0 }
+}
+
+// Returns the latitude that's as far from the equator, on its other side.
+pub fn Latitude.mirrored(self) -> Latitude {
+  Latitude { parallel: @parallel, is_south: not @is_south and not @parallel.sine.is_zero() }
+}
+
+pub fn Latitude.is_pole(self) -> Bool { @parallel.cosine.is_zero() }
+
+// The height comes from the smaller of the two, whose square has the smaller error.
+fn Parallel.new(sine: Scaled, cosine: Scaled) -> Parallel {
+  height = if sine.to_float() < cosine.to_float() {
+    -below_half(sine.times(sine))
+  } else {
+    below_half(cosine.times(cosine))
+  }
+
+  Parallel { sine, cosine, height }
+}
+
+// Returns (1/2 - square) * 2^62, for a square from 0 to about 1/2.
+fn below_half(square: Scaled) -> Int {
+  shift = -62 - square.scale * scaled.scale_bits
+  if square.is_zero() or shift > 62 { return 1 << 61 }
+
+  fixed = if shift <= 0 {
+    square.mantissa << -shift
+  } else {
+    ((square.mantissa >> (shift - 1)) + 1) / 2
+  }
+
+  (1 << 61) - fixed
+}

@@ -1,0 +1,27 @@
+// What the package accepts, and its reasons for refusing the rest.
+
+// Rounding errors grow with the degree, and have been measured up to this one.
+pub const max_degree = 100_000
+
+pub type Refusal = degree_too_high(Int) | no_such_harmonic(Int, Int) | bad_latitude
+
+pub Refusal is Shown {
+  fn text(self) -> Text {
+    match self {
+      :degree_too_high(degree) => "degree {degree} is above the highest supported, {max_degree}"
+      :no_such_harmonic(degree, order) =>
+        "degree {degree} and order {order} don't satisfy 0 <= order <= degree"
+      :bad_latitude => "a latitude has to lie between the poles"
+    }
+  }
+}
+
+// The ranges of a degree, and of an order.
+internal type Degree = Int where 0 <= it <= max_degree
+
+internal fn check_harmonic(degree: Int, order: Int) fails Refusal {
+  claim succeeds == (0 <= order <= degree <= max_degree)
+
+  if degree > max_degree { fail :degree_too_high(degree) }
+  if not (0 <= order <= degree) { fail :no_such_harmonic(degree, order) }
+}
