@@ -1,0 +1,103 @@
+import math { pi }
+import ./plain
+
+type SmallDegree = Int where 0 <= it <= 300
+
+fn value_at(degree: Int, order: Int, degrees: F64) -> Scaled {
+  harmonic(degree, order, Latitude.from_degrees(degrees))
+}
+
+// The error that README.md allows, as a fraction of the ripple's height.
+fn tolerance(degree: Int) -> F64 { 1e-15 * F64(degree + 2).pow(1.5) }
+
+fn is_close(value: Scaled, expected: F64, degree: Int) -> Bool {
+  (value.to_float() - expected).abs() <= tolerance(degree) * max(expected.abs(), 0.3)
+}
+
+test "low degrees match mpmath's spherharm" {
+  (degree, order, degrees, expected) = each(
+    (0, 0, 10.0, 0.2820947917738781),
+    (1, 0, 30.0, 0.24430125595146),
+    (1, 1, 30.0, -0.2992067103010745),
+    (2, 1, -30.0, 0.3345232717786446),
+    (3, 2, 50.0, 0.3234697583466646),
+    (7, 3, -71.0, -0.2225299888834799),
+    (20, 11, 5.0, -0.3466665557130485),
+    (63, 63, 40.0, -4.322583313527123e-8),
+    (64, 64, 40.0, 3.324200492490859e-8),
+    (200, 65, 62.5, 0.4183049561244867),
+  )
+  expect is_close(value_at(degree, order, degrees), expected, degree)
+}
+
+// The numbers in the next three tests come from the textbook recurrence, run with 200 bits.
+test "a term that starts below every float grows to its true value" {
+  (degree, order, degrees, start, expected) = each(
+    (2_200, 790, 68.4, "2.172762e-343", -0.8151228183601),
+    (10_000, 3_000, 71.0, "1.869317e-1462", -0.05658272049793),
+    (100_000, 30_000, 71.0, "7.135678e-14621", -0.6045479856555),
+    (100_000, 1_000, 89.4, "1.767601e-1980", -4.165332591086),
+    (99_999, 90_000, 25.0, "3.382345e-3845", -0.3766423879997),
+  )
+  expect "{value_at(order, order, degrees)}" == start
+  expect (value_at(degree, order, degrees).to_float() - expected).abs() < 1e-9
+}
+
+test "a term that stays below every float keeps its digits" {
+  expect "{value_at(5_000, 4_001, 60.0)}" == "-3.303925e-596"
+  expect "{value_at(100_000, 50_000, 89.0)}" == "7.414679e-67181"
+  expect "{value_at(100_000, 100_000, 89.99999999999999)}" == "3.043184e-1560550"
+}
+
+test "the highest degree is accurate at the poles and the equator, where errors grow fastest" {
+  (degree, order, degrees, expected) = each(
+    (100_000, 0, 90.0, 126.1569414922),
+    (99_999, 2, 89.998, 58.00468278484),
+    (100_000, 0, 0.0, 0.3183098861818),
+  )
+  expect is_close(value_at(degree, order, degrees), expected, degree)
+}
+
+test "a harmonic matches the plain version" (a: SmallDegree, b: SmallDegree, tenths: i16) {
+  (degree, order, degrees) = (max(a, b), min(a, b), F64(tenths % 901) / 10.0)
+  expected = plain.harmonics_up_to(degree + 1, order, degrees)[degree - order..]
+  error = (value_at(degree, order, degrees).to_float() - expected[0]).abs()
+
+  // The plain version has errors of its own, which grow with the square of the degree.
+  allowed = tolerance(degree) + 1e-16 * F64(degree * degree)
+  expect error <= allowed * expected[0].hypot(expected[1]) + 1e-323
+}
+
+// By the addition theorem, the sum is the same at every latitude. Here the orders from 746 up start
+// below every float, and hold a quarter of it.
+test "no order's share of a degree's power is lost" {
+  set_time_limit(120s)
+  var power = 0.0
+  for order in 0..=2_200 {
+    power += value_at(2_200, order, 68.4).to_float().powi(2) * if order == 0 { 1.0 } else { 2.0 }
+  }
+
+  expect (power / (4_401.0 / (4.0 * pi)) - 1.0).abs() < 1e-12
+}
+
+test "mirrored latitudes are exactly equal or opposite" (a: SmallDegree, b: SmallDegree, at: u16) {
+  (degree, order, degrees) = (max(a, b), min(a, b), F64(at % 9001) / 100.0)
+  north = value_at(degree, order, degrees)
+  expected = if (degree + order) % 2 == 0 { north } else { north.negated() }
+  expect value_at(degree, order, -degrees) == expected
+}
+
+test "only order 0 reaches a pole" {
+  expect value_at(each(7, 8, 500), each(1, 2, 7), each(90.0, -90.0)).is_zero()
+}
+
+test "a harmonic that changes sign at the equator is zero there, and not beside it" {
+  expect value_at(101, 40, 0.0).is_zero()
+  expect "{value_at(1, 0, -5e-324)}" == "-4.213255e-326"
+}
+
+test "a harmonic that's unsupported or doesn't exist is refused" {
+  expect value_at(100_001, 5, 10.0) fails :degree_too_high(100_001)
+  expect value_at(Int.max_value(), Int.min_value(), 10.0) fails :degree_too_high(_)
+  expect value_at(4, 5, 10.0) fails :no_such_harmonic(4, 5)
+}

@@ -1,0 +1,28 @@
+// A slow, plain version for tests to compare with. It follows the textbook, a degree at a time and
+// in floats, and shares no code with the package.
+
+import math { pi }
+
+// Returns the harmonics of one order at longitude zero, for each degree from `order` to `degree`.
+// The terms are renormalized at every step, so that they can't underflow on the way.
+pub fn harmonics_up_to(degree: Int, order: Int, latitude_degrees: F64) -> List<F64> {
+  sine = latitude_degrees.to_radians().sin()
+  cosine = (90.0 - latitude_degrees.abs()).to_radians().sin()
+  var previous = 0.0, current = 1.0 / (4.0 * pi).sqrt(), exponent = 0
+  for m in 1..=order {
+    (fraction, bits) = (-current * cosine * (F64(2 * m + 1) / F64(2 * m)).sqrt()).frexp()
+    (current, exponent) = (fraction, exponent + bits)
+  }
+
+  var values = List<F64>()
+  for l in order..=degree {
+    values.push(current.ldexp(exponent))
+    next = (sine * current - coupling(l, order) * previous) / coupling(l + 1, order)
+    bits = max(next.abs(), current.abs()).frexp().1
+    (previous, current, exponent) = (current.ldexp(-bits), next.ldexp(-bits), exponent + bits)
+  }
+
+  values
+}
+
+fn coupling(l: Int, m: Int) -> F64 { (F64(l * l - m * m) / F64(4 * l * l - 1)).abs().sqrt() }

@@ -1,0 +1,175 @@
+// The recurrence that climbs through the degrees of one order, in integers.
+//
+// Write P(l) for the harmonic of degree l and order m at longitude zero, x for the sine of the
+// latitude, and e(l)^2 for (l^2 - m^2) / (4 l^2 - 1). The usual recurrence is
+//
+//     x P(l) = e(l + 1) P(l + 1) + e(l) P(l - 1).
+//
+// Applied twice, it links every other degree and needs only x^2 (Ishioka, 2018). So term k stands
+// for P(l) / x at l = m + 1 + 2k, divided by a gain that's chosen to leave just two
+// multiplications:
+//
+//     term(k + 1) = (slope(k) * (x^2 - 1/2) + offset(k)) * term(k) - term(k - 1).
+//
+// Term 0 is P(m), the starting term, and the one before it is zero.
+
+import math { pi }
+import ./latitude { Height, Parallel }
+import ./refusal { Degree }
+import ./scaled { Scaled, band_bits, band_bottom, band_top, scale_bits }
+
+internal type Mantissa = Int where -band_top <= it < band_top
+
+// The number of bits before the point in a step's slope and offset. The largest slope is about the
+// order, and most are near 4.
+internal type Shift = Int where 2 <= it <= 18
+
+// How to get from term k to the next, and what term k adds to the harmonics around its degree l.
+internal data Step {
+  slope: Int where 0 <= it < band_top,
+  offset: Int where -band_top / 2 <= it < band_top / 2,
+  shift: Shift,
+  // P(l) is x * gain * term(k).
+  gain: F64,
+  // P(l - 1) is below(k) * term(k) + above(k - 1) * term(k - 1).
+  below: F64,
+  above: F64,
+}
+
+// Returns P(order), which is a constant times cos(latitude)^order.
+internal fn starting_term(order: Degree, parallel: Parallel) -> Scaled {
+  claim result.is_zero() == (order > 0 and parallel.cosine.is_zero())
+
+  equator_value(order).times_power(parallel.cosine, order)
+}
+
+// Returns P(order) at the equator, with the Condon-Shortley sign.
+fn equator_value(order: Degree) -> Scaled {
+  claim not result.is_zero()
+
+  magnitude = ((2.0 * F64(order) + 1.0) * central_binomial(order) / (4.0 * pi)).sqrt()
+  mantissa = (magnitude * F64(1 << 56)).to_int() else panic("the magnitude is from 0.28 to 6")
+  Scaled.from_parts(if order % 2 == 0 { mantissa } else { -mantissa }, -56 / scale_bits)
+}
+
+// Returns (2n choose n) / 4^n.
+fn central_binomial(n: Degree) -> F64 {
+  claim 1e-30 <= result <= 1.0
+
+  if n < 64 {
+    var product = 1.0
+    for j in 0..n { product *= F64(2 * j + 1) / F64(2 * j + 2) }
+    return product
+  }
+
+  // From 64 on, the next term of this series is below 1e-17.
+  y = F64(n) + 0.25
+  u = 1.0 / (y * y)
+  (1.0 - u * (1.0 / 64.0 - u * (21.0 / 8192.0 - u * (671.0 / 524_288.0)))) / (pi * y).sqrt()
+}
+
+// Returns a step for each term that the harmonics up to `degree` need.
+internal fn steps_up_to(degree: Degree, order: Degree) -> List<Step> {
+  require order <= degree
+
+  claim result.size == (degree - order) / 2 + 1
+
+  // `lower` is slope * e(l)^2 and `upper` is slope * e(l + 1)^2. Both stay near 1, and like the
+  // slope they have 63 bits after the point. Any first `lower` would do, but with this one the
+  // slopes of odd and even steps are nearly equal, so neither wastes bits.
+  var lower = (i128(4 * order + 10) << 63) / (6 * order + 9)
+  first_lower = F64(lower)
+  var steps = List<Step>()
+  for k in 0..=(degree - order) / 2 {
+    l = order + 1 + 2 * k
+    slope = lower * (4 * l * l - 1) / (l * l - order * order)
+    upper = slope * ((l + 1) * (l + 1) - order * order) / (4 * (l + 1) * (l + 1) - 1)
+
+    // The slope is rounded up here, so that rounding it below can't carry it out of the band.
+    shift = Int((slope + (1 << 32)) >> 63).bit_width()
+    steps.push(Step {
+      slope: round_off(slope, shift + 1),
+      offset: round_off(slope / 2 - lower - upper, shift + 1),
+      shift,
+      gain: (F64(slope) / first_lower).sqrt(),
+      below: (F64(lower) / first_lower).sqrt(),
+      above: (F64(upper) / first_lower).sqrt(),
+    })
+
+    lower = (1 << 126) / upper
+  }
+
+  steps
+}
+
+fn round_off(n: i128, bits: Int) -> Int { Int(((n >> (bits - 1)) + 1) >> 1) }
+
+// Returns a * b / 2^62, to within 1.25. It's made of 32-bit products, which vectors have.
+internal inline fn multiply(a: Mantissa, b: Mantissa) -> Int {
+  (a_high, a_low) = halves(a)
+  (b_high, b_low) = halves(b)
+
+  // The constant rounds to nearest, and stands in for the mean product of the low halves.
+  middle = Int(a_high) * Int(b_low) +% Int(a_low) * Int(b_high) +% (3 << 29)
+  Int(a_high) * Int(b_high) +% (middle >> 31)
+}
+
+inline fn halves(n: Mantissa) -> (i32, i32) {
+  (i32.wrap(u64.wrap(n) >> 31), i32.wrap(n) & 0x7fff_ffff)
+}
+
+// Returns the next term divided by 2^shift. That always fits, even if the term has left the band.
+internal inline fn Step.next_term(
+  self,
+  height: Height,
+  previous: Mantissa,
+  current: Mantissa,
+) -> Int {
+  multiply(multiply(@slope, height) + @offset, current) - (previous >> @shift)
+}
+
+// All that the recurrence keeps: two neighboring terms, each times 256^scale.
+internal data Terms { previous: Mantissa, current: Mantissa, scale: Int }
+
+internal fn Terms.starting_at(start: Scaled) -> Terms {
+  Terms { previous: 0, current: start.mantissa, scale: start.scale }
+}
+
+// The terms grow until they start to oscillate, and then keep their size. So they can only leave
+// the band at its top, and a term that's small is just near a zero of the harmonic.
+internal fn Terms.advance(edit self, step: Step, height: Height) {
+  // A rescaled term is still in the band, so rescaling never takes it to zero.
+  claim @scale == old @scale or @current.abs() >= band_bottom
+
+  limit = band_top >> step.shift
+  var next = step.next_term(height, @previous, @current)
+  while not (-limit <= next < limit) {
+    next >>= scale_bits
+    @current >>= scale_bits
+    @scale += 1
+  }
+
+  @previous = @current
+  @current = next * (1 << step.shift)
+}
+
+// Returns P(degree) in the northern hemisphere.
+internal fn northern_value(degree: Degree, order: Degree, parallel: Parallel) -> Scaled {
+  require order <= degree
+
+  start = starting_term(order, parallel)
+  if degree == order { return start }
+
+  steps = steps_up_to(degree, order)
+  last = steps.size - 1
+  var terms = Terms.starting_at(start)
+  for step in steps[..last] { terms.advance(step, parallel.height) }
+
+  if (degree - order) % 2 == 1 {
+    return Scaled.from_float(steps[last].gain * F64(terms.current), terms.scale)
+      .times(parallel.sine)
+  }
+
+  value = steps[last].below * F64(terms.current) + steps[last - 1].above * F64(terms.previous)
+  Scaled.from_float(value, terms.scale)
+}
