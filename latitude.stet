@@ -9,10 +9,14 @@ import ./scaled { Scaled }
 // the recurrence. It runs from the bottom of its range at the equator to the top at a pole.
 internal type Height = Int where -(1 << 61) <= it <= 1 << 61
 
-// A distance from the equator, in either hemisphere. Its sine and cosine aren't negative.
-internal data Parallel { sine: Scaled, cosine: Scaled, height: Height }
+// A sine or a cosine. The smallest is 9e-326, the sine of the smallest float of degrees.
+type Ratio = Scaled where it.mantissa >= 0 and -150 <= it.scale <= 0
+
+// A distance from the equator, in either hemisphere.
+internal data Parallel { sine: Ratio, cosine: Ratio, height: Height }
 
 pub type Latitude { internal readonly parallel: Parallel, internal readonly is_south: Bool }
+  where not (is_south and parallel.sine.is_zero())
 
 pub Latitude is Equal
 
@@ -50,7 +54,7 @@ pub fn Latitude.mirrored(self) -> Latitude {
 pub fn Latitude.is_pole(self) -> Bool { @parallel.cosine.is_zero() }
 
 // The height comes from the smaller of the two, whose square has the smaller error.
-fn Parallel.new(sine: Scaled, cosine: Scaled) -> Parallel {
+fn Parallel.new(sine: Ratio, cosine: Ratio) -> Parallel {
   height = if sine.to_float() < cosine.to_float() {
     -below_half(sine.times(sine))
   } else {

@@ -27,7 +27,7 @@ internal type Shift = Int where 2 <= it <= 18
 // How to get from term k to the next, and what term k adds to the harmonics around its degree l.
 internal data Step {
   slope: Int where 0 <= it < band_top,
-  offset: Int where -band_top / 2 <= it < band_top / 2,
+  offset: Int where it.abs() < band_top / 2 - 2,
   shift: Shift,
   // P(l) is x * gain * term(k).
   gain: F64,
@@ -38,14 +38,16 @@ internal data Step {
 
 // Returns P(order), which is a constant times cos(latitude)^order.
 internal fn starting_term(order: Degree, parallel: Parallel) -> Scaled {
-  claim result.is_zero() == (order > 0 and parallel.cosine.is_zero())
+  // The scale counter always has room, so the term is zero only where it really is.
+  claim never panics
+  claim (result.mantissa == 0) == (order > 0 and parallel.cosine.mantissa == 0)
 
   equator_value(order).times_power(parallel.cosine, order)
 }
 
 // Returns P(order) at the equator, with the Condon-Shortley sign.
 fn equator_value(order: Degree) -> Scaled {
-  claim not result.is_zero()
+  claim result.mantissa != 0 and result.scale.abs() <= 14
 
   magnitude = ((2.0 * F64(order) + 1.0) * central_binomial(order) / (4.0 * pi)).sqrt()
   mantissa = (magnitude * F64(1 << 56)).to_int() else panic("the magnitude is from 0.28 to 6")
@@ -105,7 +107,11 @@ internal fn steps_up_to(degree: Degree, order: Degree) -> List<Step> {
 fn round_off(n: i128, bits: Int) -> Int { Int(((n >> (bits - 1)) + 1) >> 1) }
 
 // Returns a * b / 2^62, to within 1.25. It's made of 32-bit products, which vectors have.
-internal inline fn multiply(a: Mantissa, b: Mantissa) -> Int {
+internal inline fn multiply(a: Int, b: Int) -> Int {
+  proved require -band_top <= a < band_top, -band_top <= b < band_top
+
+  claim (result * (1 << 62) - a * b).abs() <= 5 << 60
+
   (a_high, a_low) = halves(a)
   (b_high, b_low) = halves(b)
 
@@ -114,7 +120,11 @@ internal inline fn multiply(a: Mantissa, b: Mantissa) -> Int {
   Int(a_high) * Int(b_high) +% (middle >> 31)
 }
 
-inline fn halves(n: Mantissa) -> (i32, i32) {
+inline fn halves(n: Int) -> (i32, i32) {
+  proved require -band_top <= n < band_top
+
+  claim result.0 * (1 << 31) + result.1 == n and result.1 >= 0
+
   (i32.wrap(u64.wrap(n) >> 31), i32.wrap(n) & 0x7fff_ffff)
 }
 
@@ -125,7 +135,10 @@ internal inline fn Step.next_term(
   previous: Mantissa,
   current: Mantissa,
 ) -> Int {
-  multiply(multiply(@slope, height) + @offset, current) - (previous >> @shift)
+  // The wrapping operators only keep guards out of the vector code. Nothing wraps.
+  claim result == multiply(multiply(@slope, height) + @offset, current) - (previous >> @shift)
+
+  multiply(multiply(@slope, height) +% @offset, current) -% (previous >> @shift)
 }
 
 // All that the recurrence keeps: two neighboring terms, each times 256^scale.
@@ -141,9 +154,18 @@ internal fn Terms.advance(edit self, step: Step, height: Height) {
   // A rescaled term is still in the band, so rescaling never takes it to zero.
   claim @scale == old @scale or @current.abs() >= band_bottom
 
+  // And nothing is rescaled while the new term is inside the band.
+  spec unscaled = step.next_term(height, old @previous, old @current) * (1 << step.shift)
+
+  claim if -band_top <= unscaled < band_top {
+    @previous == old @current and @current == unscaled and @scale == old @scale
+  }
+
   limit = band_top >> step.shift
   var next = step.next_term(height, @previous, @current)
   while not (-limit <= next < limit) {
+    decreases next.abs()
+
     next >>= scale_bits
     @current >>= scale_bits
     @scale += 1

@@ -21,7 +21,8 @@ internal const zero = Scaled { mantissa: 0, scale: 0 }
 internal fn Scaled.from_parts(mantissa: Int, scale: Int) -> Scaled {
   require -band_top < mantissa < band_top
 
-  claim result.is_zero() == (mantissa == 0)
+  claim (result.mantissa == 0) == (mantissa == 0)
+  claim result.scale.abs() <= scale.abs() + 7
 
   if mantissa == 0 { return zero }
   steps = (band_bits - mantissa.abs().bit_width()) / scale_bits
@@ -43,7 +44,8 @@ pub fn Scaled.negated(self) -> Scaled { Scaled { mantissa: -@mantissa, scale: @s
 
 // Rounds toward zero, so that negating a factor negates the product exactly.
 internal fn Scaled.times(self, other: Scaled) -> Scaled {
-  claim result.is_zero() == (@is_zero() or other.is_zero())
+  claim (result.mantissa == 0) == (@mantissa == 0 or other.mantissa == 0)
+  claim result.scale.abs() <= @scale.abs() + other.scale.abs() + 8
 
   if @is_zero() or other.is_zero() { return zero }
 
@@ -59,13 +61,16 @@ internal fn Scaled.times(self, other: Scaled) -> Scaled {
 
 // Returns self * base^exponent, by repeated squaring.
 internal fn Scaled.times_power(self, base: Scaled, exponent: Size) -> Scaled {
-  claim result.is_zero() == (@is_zero() or (base.is_zero() and exponent > 0))
+  spec is_exactly_zero = @mantissa == 0 or (base.mantissa == 0 and exponent > 0)
+
+  claim (result.mantissa == 0) == is_exactly_zero
 
   var product = self, square = base, left = exponent
   while left > 0 {
     invariant square.is_zero() == base.is_zero()
-    invariant (product.is_zero() or (base.is_zero() and left > 0))
-      == (@is_zero() or (base.is_zero() and exponent > 0))
+    invariant (product.is_zero() or (base.is_zero() and left > 0)) == is_exactly_zero
+    invariant product.scale.abs() + left * (square.scale.abs() + 8)
+      <= @scale.abs() + exponent * (base.scale.abs() + 8)
 
     if left % 2 == 1 { product = product.times(square) }
     square = square.times(square)
