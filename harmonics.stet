@@ -2,11 +2,15 @@
 
 pub module
 
+import ./coefficients
+import ./complex
 import ./latitude
 import ./recurrence
 import ./refusal
 import ./scaled
 
+pub type Coefficients = coefficients.Coefficients
+pub type Complex = complex.Complex
 pub type Latitude = latitude.Latitude
 pub type Refusal = refusal.Refusal
 pub type Scaled = scaled.Scaled

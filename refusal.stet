@@ -3,7 +3,12 @@
 // Rounding errors grow with the degree, and have been measured up to this one.
 pub const max_degree = 100_000
 
-pub type Refusal = degree_too_high(Int) | no_such_harmonic(Int, Int) | bad_latitude
+pub type Refusal =
+  | degree_too_high(Int)
+  | no_such_harmonic(Int, Int)
+  | bad_latitude
+  | coefficient_not_finite(Int, Int)
+  | coefficient_not_real(Int)
 
 pub Refusal is Shown {
   fn text(self) -> Text {
@@ -12,6 +17,9 @@ pub Refusal is Shown {
       :no_such_harmonic(degree, order) =>
         "degree {degree} and order {order} don't satisfy 0 <= order <= degree"
       :bad_latitude => "a latitude has to lie between the poles"
+      :coefficient_not_finite(degree, order) =>
+        "the coefficient of degree {degree} and order {order} isn't finite"
+      :coefficient_not_real(degree) => "the coefficient of degree {degree} and order 0 isn't real"
     }
   }
 }

@@ -1,0 +1,38 @@
+import ./complex { Complex }
+import ./refusal { Refusal, check_harmonic, max_degree }
+
+// How much of each harmonic a real pattern holds. Those that aren't set are zero. Each order takes
+// 16 bytes for every degree up to the highest that's set in it, so unused orders cost next to
+// nothing.
+//
+// The coefficient of degree l and order m is at by_order[m][l - m].
+pub type Coefficients { internal readonly by_order: List<List<Complex>> }
+  claim every order, column in @by_order { order + column.size <= max_degree + 1 }
+
+pub fn Coefficients.new() -> Coefficients { Coefficients { by_order: [] } }
+
+// Sets the coefficient of one harmonic. A real pattern has no imaginary part at order 0.
+pub fn Coefficients.set(edit self, degree: Int, order: Int, re: F64, im: F64 = 0.0) fails Refusal {
+  spec is_supported = 0 <= order <= degree <= max_degree
+
+  claim succeeds
+    == (is_supported and re.is_finite() and im.is_finite() and (order > 0 or im == 0.0))
+  claim if fails { identical(self, old self) }
+  claim if succeeds { identical(@get(degree, order), Complex { re, im }) }
+
+  check_harmonic(degree, order)
+  value = Complex { re, im }
+  if not value.is_finite() { fail :coefficient_not_finite(degree, order) }
+  if order == 0 and im != 0.0 { fail :coefficient_not_real(degree) }
+
+  if @by_order.size <= order { @by_order.grow_to(order + 1, []) }
+  edit column = @by_order[order]
+  if column.size <= degree - order { column.grow_to(degree - order + 1, Complex {}) }
+  column[degree - order] = value
+}
+
+// Returns a harmonic's coefficient, which is zero unless it has been set.
+pub fn Coefficients.get(self, degree: Int, order: Int) -> Complex {
+  if not (0 <= order <= degree and order < @by_order.size) { return Complex {} }
+  @by_order[order].get(degree - order) else Complex {}
+}
