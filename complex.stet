@@ -7,3 +7,8 @@ pub fn Complex.times(self, other: Complex) -> Complex {
 }
 
 pub fn Complex.is_finite(self) -> Bool { @re.is_finite() and @im.is_finite() }
+
+// Returns this number times 2^n.
+internal fn Complex.ldexp(self, n: Int) -> Complex {
+  Complex { re: @re.ldexp(n), im: @im.ldexp(n) }
+}

@@ -129,12 +129,10 @@ inline fn halves(n: Int) -> (i32, i32) {
 }
 
 // Returns the next term divided by 2^shift. That always fits, even if the term has left the band.
-internal inline fn Step.next_term(
-  self,
-  height: Height,
-  previous: Mantissa,
-  current: Mantissa,
-) -> Int {
+internal inline fn Step.next_term(self, height: Int, previous: Int, current: Int) -> Int {
+  proved require height.abs() <= band_top / 2
+  proved require -band_top <= previous < band_top, -band_top <= current < band_top
+
   // The wrapping operators only keep guards out of the vector code. Nothing wraps.
   claim result == multiply(multiply(@slope, height) + @offset, current) - (previous >> @shift)
 
