@@ -12,3 +12,8 @@ pub fn Complex.is_finite(self) -> Bool { @re.is_finite() and @im.is_finite() }
 internal fn Complex.ldexp(self, n: Int) -> Complex {
   Complex { re: @re.ldexp(n), im: @im.ldexp(n) }
 }
+
+pub fn Complex.conjugate(self) -> Complex { Complex { re: @re, im: -@im } }
+
+// Returns e^(i * angle).
+internal fn Complex.at_angle(angle: F64) -> Complex { Complex { re: angle.cos(), im: angle.sin() } }

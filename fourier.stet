@@ -1,0 +1,138 @@
+// Turns a ring's waves into its values, by fast Fourier transforms of any size.
+
+import math { tau }
+import ./complex { Complex }
+
+// The tables for rings of one size.
+internal type RingPlan {
+  internal readonly points: Size where it > 0,
+  // A real signal of even size is worked out as a complex one of half the size, with these turns.
+  turns: List<Complex>,
+  transform: Transform,
+}
+
+internal fn RingPlan.new(points: Size) -> RingPlan {
+  require points > 0
+
+  if points % 2 == 1 {
+    return RingPlan { points, turns: [], transform: Transform.new(points) }
+  }
+
+  RingPlan { points, turns: roots(points / 2, points), transform: Transform.new(points / 2) }
+}
+
+// Returns the sum over m of Re(waves[m] * e^(i m longitude)), at evenly spaced longitudes from
+// zero.
+internal fn RingPlan.values(self, waves: [Complex]) -> List<F64> {
+  // The points can't tell a wave from those a whole number of cycles faster, so those are added up.
+  var folded = List.filled(@points, Complex {})
+  for cycle in waves.chunks(@points) {
+    for m, wave in cycle { folded[m] += wave }
+  }
+
+  if @points % 2 == 1 { return @transform.apply(folded).map(value => value.re) }
+
+  // The real parts of the half-size transform are the even points, and the imaginary parts the odd.
+  half = @points / 2
+  packed = List.filled_by(half, m => {
+    low = (folded[m] + folded[if m == 0 { 0 } else { @points - m }].conjugate()) * 0.5
+    high = (folded[half + m] + folded[half - m].conjugate()) * 0.5
+    low + high + (low - high) * @turns[m] * Complex { im: 1.0 }
+  })
+
+  pairs = @transform.apply(packed)
+  List.filled_by(@points, j => if j % 2 == 0 { pairs[j / 2].re } else { pairs[j / 2].im })
+}
+
+// Takes x to the sums over m of x[m] * e^(2 pi i m j / size).
+type Transform = power_of_two(Butterflies) | chirp(Chirp)
+
+fn Transform.new(size: Size) -> Transform {
+  if size.is_power_of_two() {
+    :power_of_two(Butterflies.new(size))
+  } else {
+    :chirp(Chirp.new(size))
+  }
+}
+
+fn Transform.apply(self, take values: List<Complex>) -> List<Complex> {
+  match self {
+    :power_of_two(butterflies) => butterflies.apply(values)
+    :chirp(chirp) => chirp.apply(values)
+  }
+}
+
+// The transform of a size that's a power of two. The pass that joins transforms of n items into
+// ones of 2n finds its turns at n..2n.
+type Butterflies { turns: List<Complex> }
+
+fn Butterflies.new(size: Size) -> Butterflies {
+  var turns = List.filled(size - size / 2, Complex {}) + roots(size / 2, size)
+  for at in reverse 1..size / 2 { turns[at] = turns[2 * at] }
+  Butterflies { turns }
+}
+
+fn Butterflies.apply(self, values: [Complex]) -> List<Complex> {
+  require values.size == @turns.size
+
+  bits = values.size.bit_width() - 1
+  var out = List.filled_by(values.size, i => values[Int(u64(i).reverse_bits() >> 1 >> (63 - bits))])
+  for pass in 0..bits { join_halves(edit out, @turns[1 << pass..2 << pass]) }
+  out
+}
+
+simd fn join_halves(edit values: [Complex], turns: [Complex]) {
+  half = turns.size
+  for start in 0..values.size by 2 * half {
+    edit block = values[start..start + 2 * half]
+    butterflies(edit block[..half], edit block[half..], turns)
+  }
+}
+
+inline fn butterflies(edit low: [Complex], edit high: [Complex], turns: [Complex]) {
+  require low.size == turns.size, high.size == turns.size
+
+  for i, turn in turns {
+    turned = high[i] * turn
+    (low[i], high[i]) = (low[i] + turned, low[i] - turned)
+  }
+}
+
+// The transform of any other size, by Bluestein's method. Since 2mj is m^2 + j^2 - (j - m)^2, it's
+// a convolution, which two larger transforms can do.
+type Chirp {
+  // e^(pi i j^2 / size), for each j.
+  chirp: List<Complex>,
+  // The transform of the chirp's conjugate, divided by its own size.
+  filter: List<Complex>,
+  butterflies: Butterflies,
+}
+
+fn Chirp.new(size: Size) -> Chirp {
+  padded = 1 << (2 * size - 2).bit_width()
+  butterflies = Butterflies.new(padded)
+  chirp = List.filled_by(size, j => root(Int(i128(j) * j % (2 * size)), 2 * size))
+  var filter = List.filled(padded, Complex {})
+  for j, turn in chirp {
+    filter[j] = turn.conjugate() / F64(padded)
+    filter[(padded - j) % padded] = filter[j]
+  }
+
+  Chirp { chirp, filter: butterflies.apply(filter), butterflies }
+}
+
+fn Chirp.apply(self, values: [Complex]) -> List<Complex> {
+  var padded = List.filled_by(values.size, m => values[m] * @chirp[m])
+  padded.grow_to(@filter.size, Complex {})
+
+  // The inverse of a transform is the same transform, between two conjugations.
+  var spectrum = @butterflies.apply(padded)
+  for k, edit item in spectrum { item = (item * @filter[k]).conjugate() }
+  convolved = @butterflies.apply(spectrum)
+  List.filled_by(values.size, j => convolved[j].conjugate() * @chirp[j])
+}
+
+// Returns the first `count` of the `parts` roots of unity.
+fn roots(count: Size, parts: Size) -> List<Complex> { List.filled_by(count, j => root(j, parts)) }
+
+fn root(j: Int, parts: Int) -> Complex { Complex.at_angle(tau * F64(j) / F64(parts)) }

@@ -1,0 +1,40 @@
+import random
+
+fn random_waves(count: Size) -> List<Complex> {
+  var rng = random.new(count), waves = List<Complex>()
+  for _ in 0..count { waves.push(Complex { re: rng.normal(), im: rng.normal() }) }
+  waves
+}
+
+fn plain_value(waves: [Complex], point: Int, points: Int) -> F64 {
+  var sum = 0.0
+  for m, wave in waves {
+    angle = tau * F64(m * point % points) / F64(points)
+    sum += wave.re * angle.cos() - wave.im * angle.sin()
+  }
+
+  sum
+}
+
+fn matches_plain_sums(count: Size, points: Size) -> Bool {
+  waves = random_waves(count)
+  values = RingPlan.new(points).values(waves)
+  values.size == points
+    and points.all_below(
+      j => (values[j] - plain_value(waves, j, points)).abs() <= 1e-14 * F64(count)
+    )
+}
+
+test "every small ring matches the plain sums, even with more waves than points" {
+  expect matches_plain_sums(each(0, 1, 2, 7, 90), each(1..=40))
+}
+
+test "large rings match the plain sums" {
+  expect matches_plain_sums(300, each(512, 513, 514, 600, 1_009))
+}
+
+test "opposite waves give exactly opposite values" {
+  waves = random_waves(50)
+  plan = RingPlan.new(each(1, 2, 15, 24, 64))
+  expect plan.values(waves.map(wave => -wave)) == plan.values(waves).map(value => -value)
+}
