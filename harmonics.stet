@@ -7,12 +7,14 @@ import ./complex
 import ./latitude
 import ./recurrence
 import ./refusal
+import ./rings
 import ./scaled
 
 pub type Coefficients = coefficients.Coefficients
 pub type Complex = complex.Complex
 pub type Latitude = latitude.Latitude
 pub type Refusal = refusal.Refusal
+pub type Ring = rings.Ring
 pub type Scaled = scaled.Scaled
 
 pub const max_degree = refusal.max_degree
@@ -25,4 +27,13 @@ pub fn harmonic(degree: Int, order: Int, at: Latitude) -> Scaled fails Refusal {
   refusal.check_harmonic(degree, order)
   value = recurrence.northern_value(degree, order, at.parallel)
   if at.is_south and (degree - order) % 2 == 1 { value.negated() } else { value }
+}
+
+// Returns the pattern's values around each ring. With a(l, m) for a coefficient and Y(l, m) for its
+// harmonic, the pattern is the sum of a(l, 0) Y(l, 0), and of 2 Re(a(l, m) Y(l, m)) for each m
+// above 0.
+//
+// It uses every core. Pass many rings at once, since they share most of the work.
+pub fn evaluate(pattern: Coefficients, around: [Ring]) -> List<List<F64>> fails Refusal {
+  rings.evaluate(pattern, around)
 }

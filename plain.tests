@@ -26,3 +26,18 @@ pub fn harmonics_up_to(degree: Int, order: Int, latitude_degrees: F64) -> List<F
 }
 
 fn coupling(l: Int, m: Int) -> F64 { (F64(l * l - m * m) / F64(4 * l * l - 1)).abs().sqrt() }
+
+pub data Term { degree: Int, order: Int, re: F64, im: F64 }
+
+// Returns a real pattern's value at one point, a harmonic at a time.
+pub fn pattern_at(terms: [Term], latitude_degrees: F64, longitude: F64) -> F64 {
+  var sum = 0.0
+  for term in terms {
+    value = harmonics_up_to(term.degree, term.order, latitude_degrees)[term.degree - term.order]
+    angle = F64(term.order) * longitude
+    sum += value * (term.re * angle.cos() - term.im * angle.sin())
+      * if term.order == 0 { 1.0 } else { 2.0 }
+  }
+
+  sum
+}

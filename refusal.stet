@@ -9,6 +9,8 @@ pub type Refusal =
   | bad_latitude
   | coefficient_not_finite(Int, Int)
   | coefficient_not_real(Int)
+  | longitude_not_finite(Int)
+  | overflow
 
 pub Refusal is Shown {
   fn text(self) -> Text {
@@ -20,6 +22,8 @@ pub Refusal is Shown {
       :coefficient_not_finite(degree, order) =>
         "the coefficient of degree {degree} and order {order} isn't finite"
       :coefficient_not_real(degree) => "the coefficient of degree {degree} and order 0 isn't real"
+      :longitude_not_finite(index) => "the first longitude of ring {index} isn't finite"
+      :overflow => "the coefficients are so large that a sum overflowed"
     }
   }
 }
