@@ -1,11 +1,12 @@
 # Notes
 
 ## Open questions
-- SPEC.md doesn't give the supported degree. It's 100,000 here, ten times what today's sky maps use.
+- SPEC.md doesn't give the supported degree. It's 100,000 here.
 - SPEC.md doesn't give a convention. The harmonics are orthonormal, with the Condon-Shortley sign,
   and the pattern is real, as in HEALPix.
-- SPEC.md doesn't say what kind of number a ring holds. It's an F64, so a ring's value that is itself
-  below 5e-324 is rounded to zero, at the very end. A single harmonic keeps its scale, however small.
+- SPEC.md doesn't say what kind of number a ring holds. It's an F64, so if an order's whole
+  share of a ring is below 5e-324, it's rounded to zero once it has been summed. A single harmonic
+  keeps its scale, however small.
 
 ## Rules that must always hold
 1. A starting term that isn't zero never becomes zero because it's too small.
@@ -15,3 +16,11 @@
 5. The values are those of the true harmonics, to the accuracy that README.md gives, even where the
    recurrence starts far below the smallest float.
 6. No value is ever infinite or NaN. What can't be worked out is refused.
+
+## Other rules
+- A ring with no points gets an empty list, and a pattern with no coefficients is zero everywhere.
+- A ring with too few points for its orders gets the pattern's true values at those points.
+- No float is exactly pi/2, so `from_radians` never gives a pole. `from_degrees(90.0)` does.
+- A first longitude may be any finite number of radians.
+- `get` returns zero for a harmonic that's unsupported or doesn't exist.
+- Values that are exactly equal or opposite may differ in the sign of a zero.

@@ -5,8 +5,8 @@ import math { pi }
 import ./refusal { Refusal }
 import ./scaled { Scaled }
 
-// Half the cosine of twice a latitude, times -2^62. That's sin^2 - 1/2, which is the variable of
-// the recurrence. It runs from the bottom of its range at the equator to the top at a pole.
+// The variable of the recurrence, (sin(latitude)^2 - 1/2) * 2^62. It runs from the bottom of its
+// range at the equator to the top at a pole.
 internal type Height = Int where -(1 << 61) <= it <= 1 << 61
 
 // A sine or a cosine. The smallest is 9e-326, the sine of the smallest float of degrees.

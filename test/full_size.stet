@@ -1,5 +1,4 @@
-// Runs the highest degree through the built code, whose vector instructions other tests only
-// imitate.
+// Evaluates the highest degree on more than a thousand rings, and checks them in two ways.
 
 import harmonics { Coefficients, Latitude, Ring, max_degree }
 import math { tau }
