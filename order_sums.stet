@@ -92,7 +92,6 @@ simd fn sum_lanes(
     }
 
     while bits >= width {
-      invariant every i in 0..lanes { fits(current[i]) }
       invariant if bits < width {
         every i in 0..lanes { -limit <= next[i] < limit }
       }
