@@ -60,12 +60,20 @@ test "the highest degree is accurate at the poles and the equator, where errors 
 
 test "a harmonic matches the plain version" (a: SmallDegree, b: SmallDegree, tenths: i16) {
   (degree, order, degrees) = (max(a, b), min(a, b), F64(tenths % 901) / 10.0)
-  expected = plain.harmonics_up_to(degree + 1, order, degrees)[degree - order..]
+  values = plain.harmonics_up_to(degree + 1, order, degrees)
+  expected = values[degree - order..]
   error = (value_at(degree, order, degrees).to_float() - expected[0]).abs()
 
-  // The plain version has errors of its own, which grow with the square of the degree.
-  allowed = tolerance(degree) + 1e-16 * F64(degree * degree)
-  expect error <= allowed * expected[0].hypot(expected[1]) + 1e-323
+  // The plain version has errors of its own. They grow with the square of the degree, and with the
+  // largest value on the way, even where the last two are both near a zero.
+  peak = values.map(value => value.abs()).max() else panic("there are at least two values")
+  plain_error = 1e-16 * F64(degree * degree) * peak
+  expect error <= tolerance(degree) * expected[0].hypot(expected[1]) + plain_error + 1e-323
+}
+
+// The plain version is off by 3e-13 here, so this compares with 200-bit arithmetic.
+test "a harmonic is accurate beside one of its zeros near a pole" {
+  expect (value_at(112, 0, -88.8).to_float() - 0.10786841652853649).abs() < 2e-14
 }
 
 // By the addition theorem, the sum is the same at every latitude. Here the orders from 746 up start
