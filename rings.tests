@@ -134,3 +134,82 @@ test "a sum that overflows is refused" {
   expect evaluate(only(5, 2, F64.max_value()), rings) fails :overflow
   expect evaluate(only(5, 2, 1e270), rings)[0][0].abs() > 1e268
 }
+
+// Checks a few points around a ring against the sums of its waves, which are given at longitude
+// zero. The first longitude needs few enough digits that an order times it is exact.
+fn matches_waves(values: [F64], waves: [Complex], first_longitude: F64, tolerance: F64) -> Bool {
+  points = values.size
+  [0, 1, points / 3, points / 2 + 1, points - 1].all(point => {
+    var sum = 0.0
+    for order, wave in waves {
+      angle = F64(order) * first_longitude
+      to_first = Complex { re: angle.cos_full_range(), im: angle.sin_full_range() }
+      to_point = Complex.at_angle(tau * F64(order * point % points) / F64(points))
+      sum += wave.times(to_first).times(to_point).re * if order == 0 { 1.0 } else { 2.0 }
+    }
+
+    (values[point] - sum).abs() < tolerance
+  })
+}
+
+fn random_coefficient(edit rng: random.Rng, order: Int) -> Complex {
+  Complex { re: rng.normal(), im: if order == 0 { 0.0 } else { rng.normal() } }
+}
+
+// At 58 degrees, the orders from 1,173 up start below every float.
+test "a pattern with every coefficient up to degree 1,200 matches the plain version" {
+  set_time_limit(120s)
+  angles = [1.5, -58.0]
+  rings = [ring_at(angles[0], 4_096, 0.375), ring_at(angles[1], 1_364, -2.25)]
+  var rng = random.new(1), coefficients = Coefficients.new()
+  var waves = List.filled(angles.size, List.filled(1_201, Complex {}))
+  for order in 0..=1_200 {
+    values = angles.map(angle => plain.harmonics_up_to(1_200, order, angle))
+    for degree in order..=1_200 {
+      coefficient = random_coefficient(edit rng, order)
+      coefficients.set(degree, order, coefficient.re, coefficient.im)
+      for i in 0..angles.size { waves[i][order] += coefficient * values[i][degree - order] }
+    }
+  }
+
+  // The values are about 500.
+  for i, values in harmonics.evaluate(coefficients, rings) {
+    expect matches_waves(values, waves[i], rings[i].first_longitude_radians, 2e-9)
+  }
+}
+
+test "an order with every degree up to the highest matches the plain version" {
+  (order, angle) = each((0, 37.0), (30_000, -71.0))
+  var rng = random.new(order), coefficients = Coefficients.new()
+  var waves = List.filled(order + 1, Complex {})
+  for at, value in plain.harmonics_up_to(100_000, order, angle) {
+    coefficient = random_coefficient(edit rng, order)
+    coefficients.set(order + at, order, coefficient.re, coefficient.im)
+    waves[order] += coefficient * value
+  }
+
+  values = harmonics.evaluate(coefficients, [ring_at(angle, 7, 1.625)])[0]
+  expect matches_waves(values, waves, 1.625, 1e-8)
+}
+
+// This close to the equator, even the highest order keeps most of its size.
+test "every order shows on a ring, turned by the ring's first longitude" {
+  set_time_limit(120s)
+  latitude = Latitude.from_degrees(-0.125)
+  var rng = random.new(2), coefficients = Coefficients.new(), waves = List<Complex>()
+  for order in 0..=100_000 {
+    degree = min(order + order % 3, 100_000)
+    coefficient = random_coefficient(edit rng, order)
+    coefficients.set(degree, order, coefficient.re, coefficient.im)
+    waves.push(coefficient * harmonic(degree, order, latitude).to_float())
+  }
+
+  // The values are about 2,000. The rings take each kind of transform, and the last has more than
+  // two points for each cycle of the highest order.
+  rings = [(3, 0.0), (16_384, 0.375), (20_001, -5.5), (200_004, 3.0625)].map(
+    ((points, longitude)) => Ring { latitude, points, first_longitude_radians: longitude }
+  )
+  for i, values in harmonics.evaluate(coefficients, rings) {
+    expect matches_waves(values, waves, rings[i].first_longitude_radians, 1e-8)
+  }
+}
