@@ -21,6 +21,6 @@
 - A ring with no points gets an empty list, and a pattern with no coefficients is zero everywhere.
 - A ring with too few points for its orders gets the pattern's true values at those points.
 - No float is exactly pi/2, so `from_radians` never gives a pole. `from_degrees(90.0)` does.
-- A first longitude may be any finite number of radians.
+- A first longitude may be any finite number of radians, and a large one loses no accuracy.
 - `get` returns zero for a harmonic that's unsupported or doesn't exist.
 - Values that are exactly equal or opposite may differ in the sign of a zero.

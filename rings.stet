@@ -76,7 +76,7 @@ fn evaluate_job(sums: [List<Parts>], job: [Placed]) -> List<List<F64>> {
 
 // Returns each order's wave at the ring's first point. An order with no coefficients has no sums.
 fn waves_around(sums: [List<Parts>], placed: Placed) -> List<Complex> {
-  longitude = placed.ring.first_longitude_radians % tau
+  longitude = within_one_turn(placed.ring.first_longitude_radians)
   List.filled_by(sums.size, order => {
     if sums[order].is_empty() { return Complex {} }
 
@@ -91,4 +91,14 @@ fn waves_around(sums: [List<Parts>], placed: Placed) -> List<Complex> {
       wave * 2.0 * Complex.at_angle(F64(order) * longitude)
     }
   })
+}
+
+// Takes whole turns off an angle. `% tau` would be off by tau's own rounding error for each of
+// them.
+fn within_one_turn(radians: F64) -> F64 {
+  if radians.abs() < tau {
+    radians
+  } else {
+    radians.sin_full_range().atan2(radians.cos_full_range())
+  }
 }

@@ -213,3 +213,29 @@ test "every order shows on a ring, turned by the ring's first longitude" {
     expect matches_waves(values, waves, rings[i].first_longitude_radians, 1e-8)
   }
 }
+
+// The numbers are the cosine and sine of three times the longitude, from 2,000-bit arithmetic.
+test "a first longitude of any size is as accurate as a small one" {
+  (longitude, cosine, sine) = each(
+    (12.5, 0.98024264081010813, -0.19779879963646226),
+    (-1_000.1, -0.99687987383934734, 0.078933624863216119),
+    (123_456_789.125, -0.047153560557610203, -0.99888765220456088),
+    (1e15, 0.9989463649145773, 0.045892919104717816),
+    (-1e100, 0.38880924913715042, 0.92131827713630282),
+    (F64.max_value(), -0.9998892066576346, 0.014885375694489419),
+  )
+
+  // A quarter of a turn further east, this wave's cosine has become its sine.
+  values = evaluate(only(3, 3, 0.5), [ring_at(0.0, 4, longitude)])[0]
+  height = harmonic(3, 3, Latitude.from_degrees(0.0)).to_float()
+  expect (values[0] / height - cosine).abs() < 3e-15
+  expect (values[1] / height - sine).abs() < 3e-15
+}
+
+test "the highest order is accurate at a large first longitude" {
+  longitude = each(7.0, -40.5, 1e9, F64(1).ldexp(900))
+  var waves = List.filled(100_001, Complex {})
+  waves[100_000] = Complex { re: harmonic(100_000, 100_000, Latitude.from_degrees(0.0)).to_float() }
+  values = evaluate(only(100_000, 100_000, 1.0), [ring_at(0.0, 7, longitude)])[0]
+  expect matches_waves(values, waves, longitude, 1e-9)
+}
