@@ -49,6 +49,18 @@ test "a term that stays below every float keeps its digits" {
   expect "{value_at(100_000, 100_000, 89.99999999999999)}" == "3.043184e-1560550"
 }
 
+// These come from the closed form, with 300 bits. The first angle is the float nearest pi/2.
+test "a starting term keeps its digits at the last radians before a pole" {
+  (radians, expected) = each(
+    (pi / 2.0, "6.489768e-1621302"),
+    (1.5707963267948963, "7.073235e-1554779"),
+    (1.5707963267, "6.168693e-1002275"),
+    (1.5707, "2.738867e-401625"),
+  )
+  latitude = Latitude.from_radians(each(1.0, -1.0) * radians)
+  expect "{harmonic(100_000, 100_000, latitude)}" == expected
+}
+
 test "the highest degree is accurate at the poles and the equator, where errors grow fastest" {
   (degree, order, degrees, expected) = each(
     (100_000, 0, 90.0, 126.1569414922),

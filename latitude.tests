@@ -40,3 +40,53 @@ test "degrees and radians agree with the float functions" {
 test "the smallest angle keeps its sine" {
   expect "{Latitude.from_degrees(5e-324).parallel.sine}" == "8.623072e-326"
 }
+
+// Sums the sine's series, which shares nothing with the code. The angle is at most 0.8.
+fn plain_sine(angle: F64) -> F64 {
+  var factor = 1.0
+  for n in reverse 1..=10 {
+    factor = 1.0 - factor * angle * angle / F64(2 * n * (2 * n + 1))
+  }
+
+  angle * factor
+}
+
+// A starting term is a power of the cosine, so it's the relative error that counts.
+fn keeps_its_digits(ratio: Scaled, expected: F64) -> Bool {
+  (ratio.to_float() / expected - 1.0).abs() < 6e-16
+}
+
+// How far the true pi/2 is above the float.
+const half_pi_error = 6.123233995736766e-17
+
+test "a cosine keeps its digits at any distance from a pole" {
+  sign = each(1.0, -1.0)
+  distance = each(0.0, 1.0, 1.3, 1.9).ldexp(-each(2..=54))
+  radians = pi / 2.0 - distance
+  expect keeps_its_digits(
+    Latitude.from_radians(sign * radians).parallel.cosine,
+    plain_sine(pi / 2.0 - radians + half_pi_error),
+  )
+
+  degrees = min(90.0 - 64.0 * distance, 89.99999999999999)
+  expect keeps_its_digits(
+    Latitude.from_degrees(sign * degrees).parallel.cosine,
+    plain_sine((90.0 - degrees) * (pi / 180.0)),
+  )
+}
+
+test "a sine keeps its digits at any distance from the equator" {
+  sign = each(1.0, -1.0)
+  for bits in 1..=1_074 {
+    angle = F64(1.3).ldexp(-bits)
+    expect keeps_its_digits(Latitude.from_radians(sign * angle).parallel.sine, plain_sine(angle))
+
+    // The smallest of these sines are below every float, so they're compared 2^64 times as large.
+    sine = Latitude.from_degrees(sign * angle).parallel.sine
+    radians = angle.ldexp(64) * (pi / 180.0)
+    expect keeps_its_digits(
+      Scaled.from_parts(sine.mantissa, sine.scale + 8),
+      if bits > 60 { radians } else { plain_sine(radians.ldexp(-64)).ldexp(64) },
+    )
+  }
+}
