@@ -9,7 +9,13 @@ import ./refusal { Refusal, check_harmonic, max_degree }
 pub type Coefficients { internal readonly by_order: List<List<Complex>> }
   claim every order, column in @by_order { order + column.size <= max_degree + 1 }
 
-pub fn Coefficients.new() -> Coefficients { Coefficients { by_order: [] } }
+pub fn Coefficients.new() -> Coefficients {
+  claim every degree: Int {
+    every order: Int { identical(result.get(degree, order), Complex {}) }
+  }
+
+  Coefficients { by_order: [] }
+}
 
 // Sets the coefficient of one harmonic. A real pattern has no imaginary part at order 0.
 pub fn Coefficients.set(edit self, degree: Int, order: Int, re: F64, im: F64 = 0.0) fails Refusal {
@@ -19,6 +25,13 @@ pub fn Coefficients.set(edit self, degree: Int, order: Int, re: F64, im: F64 = 0
     == (is_supported and re.is_finite() and im.is_finite() and (order > 0 or im == 0.0))
   claim if fails { identical(self, old self) }
   claim if succeeds { identical(@get(degree, order), Complex { re, im }) }
+
+  // Every other coefficient is left as it was.
+  claim every l: Int {
+    every m: Int {
+      (l == degree and m == order) or identical(@get(l, m), (old self).get(l, m))
+    }
+  }
 
   check_harmonic(degree, order)
   value = Complex { re, im }

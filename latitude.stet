@@ -22,6 +22,10 @@ pub Latitude is Equal
 
 // Takes -90 to 90, with north positive. Both ends are exactly the poles.
 pub fn Latitude.from_degrees(degrees: F64) -> Latitude fails Refusal {
+  claim succeeds == (-90.0 <= degrees <= 90.0)
+  claim if succeeds { result.is_pole() == (degrees == 90.0 or degrees == -90.0) }
+  claim if succeeds { result.is_south == (degrees < 0.0) }
+
   angle = degrees.abs()
   if not (angle <= 90.0) { fail :bad_latitude }
 
@@ -34,15 +38,20 @@ pub fn Latitude.from_degrees(degrees: F64) -> Latitude fails Refusal {
 
   // Near a pole this subtraction is exact, so a small cosine keeps all of its digits.
   cosine = if angle > 45.0 { (90.0 - angle).to_radians().sin() } else { angle.to_radians().cos() }
-  Latitude { parallel: Parallel.new(sine, Scaled.from_float(cosine)), is_south: degrees < 0.0 }
+  parallel = Parallel.new(sine, Scaled.from_float(cosine), angle == 90.0)
+  Latitude { parallel, is_south: degrees < 0.0 }
 }
 
 // Takes -pi/2 to pi/2, with north positive. No float is exactly pi/2, so this can't give a pole.
 pub fn Latitude.from_radians(radians: F64) -> Latitude fails Refusal {
+  claim succeeds == (-pi / 2.0 <= radians <= pi / 2.0)
+  claim if succeeds { not result.is_pole() }
+  claim if succeeds { result.is_south == (radians < 0.0) }
+
   angle = radians.abs()
   if not (angle <= pi / 2.0) { fail :bad_latitude }
 
-  parallel = Parallel.new(Scaled.from_float(angle.sin()), Scaled.from_float(angle.cos()))
+  parallel = Parallel.new(Scaled.from_float(angle.sin()), Scaled.from_float(angle.cos()), false)
   Latitude { parallel, is_south: radians < 0.0 }
 }
 
@@ -54,7 +63,11 @@ pub fn Latitude.mirrored(self) -> Latitude {
 pub fn Latitude.is_pole(self) -> Bool { @parallel.cosine.is_zero() }
 
 // The height comes from the smaller of the two, whose square has the smaller error.
-fn Parallel.new(sine: Ratio, cosine: Ratio) -> Parallel {
+fn Parallel.new(sine: Ratio, cosine: Ratio, is_pole: Bool) -> Parallel {
+  // A cosine of zero would wipe out every starting term. The prover can't follow `sin` or `cos`, so
+  // this is tested on each call.
+  require cosine.is_zero() == is_pole
+
   height = if sine.to_float() < cosine.to_float() {
     -below_half(sine.times(sine))
   } else {

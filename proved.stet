@@ -1,5 +1,6 @@
 // Laws about the public calls. This file is only here for its proofs, and users can't import it.
 
+import math { pi }
 import ./harmonics { Latitude, harmonic }
 
 pub fn mirrored_latitudes_agree(degree: Int, order: Int, at: Latitude) -> Bool {
@@ -13,6 +14,23 @@ pub fn mirrored_latitudes_agree(degree: Int, order: Int, at: Latitude) -> Bool {
   there.mantissa == sign * here.mantissa and there.scale == here.scale
 }
 
+// A negated angle gives the mirrored latitude, so the law above holds for those too.
+pub fn negated_degrees_are_mirrored(degrees: F64) -> Bool {
+  require 0.0 < degrees <= 90.0
+
+  claim succeeds and result
+
+  Latitude.from_degrees(-degrees) == Latitude.from_degrees(degrees).mirrored()
+}
+
+pub fn negated_radians_are_mirrored(radians: F64) -> Bool {
+  require 0.0 < radians <= pi / 2.0
+
+  claim succeeds and result
+
+  Latitude.from_radians(-radians) == Latitude.from_radians(radians).mirrored()
+}
+
 // The harmonic whose degree equals its order is that order's starting term.
 pub fn starting_term_survives(order: Int, at: Latitude) -> Bool {
   require 0 <= order <= 100_000, not at.is_pole()
@@ -20,4 +38,14 @@ pub fn starting_term_survives(order: Int, at: Latitude) -> Bool {
   claim succeeds and result
 
   harmonic(order, order, at).mantissa != 0
+}
+
+// The same, for the angles that a caller gives, so that it doesn't rest on `is_pole`.
+pub fn starting_term_survives_at_any_angle(order: Int, degrees: F64, radians: F64) -> Bool {
+  require 0 <= order <= 100_000, -90.0 < degrees < 90.0, -pi / 2.0 <= radians <= pi / 2.0
+
+  claim succeeds and result
+
+  harmonic(order, order, Latitude.from_degrees(degrees)).mantissa != 0
+    and harmonic(order, order, Latitude.from_radians(radians)).mantissa != 0
 }
