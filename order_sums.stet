@@ -59,73 +59,133 @@ simd fn sum_lanes(
 ) -> [ScaledParts; lanes] {
   require weights.size == steps.size
 
-  var previous = [0; lanes], current = [0; lanes], scale = [0; lanes], height = [0; lanes]
-  var even_re = [0.0; lanes], even_im = [0.0; lanes], odd_re = [0.0; lanes], odd_im = [0.0; lanes]
+  claim terminates
+
+  var rows = Rows {}, height: [Height; lanes] = [0; lanes]
   for lane in 0..lanes {
-    current[lane] = starts[lane].mantissa
-    scale[lane] = starts[lane].scale
+    rows.current[lane] = starts[lane].mantissa
+    rows.scale[lane] = starts[lane].scale
     height[lane] = heights[lane]
   }
 
   for k, step in steps {
-    invariant every i in 0..lanes {
-      height[i] == heights[i] and fits(previous[i]) and fits(current[i])
-    }
+    invariant every i in 0..lanes { fits(rows.previous[i]) and fits(rows.current[i]) }
 
-    weight = weights[k]
-    for lane in 0..lanes {
-      term = F64(current[lane])
-      even_re[lane] = term.mul_add(weight.even.re, even_re[lane])
-      even_im[lane] = term.mul_add(weight.even.im, even_im[lane])
-      odd_re[lane] = term.mul_add(weight.odd.re, odd_re[lane])
-      odd_im[lane] = term.mul_add(weight.odd.im, odd_im[lane])
-    }
-
-    // The rest is Terms.advance. A term is in the band if adding `limit` puts it below `width`,
-    // which is a power of two, so one test of all the lanes' bits tells whether any has left.
-    limit = band_top >> step.shift
-    width = u64(2 * limit)
-    var next = [0; lanes], bits: u64 = 0
-    for lane in 0..lanes {
-      next[lane] = step.next_term(height[lane], previous[lane], current[lane])
-      bits |= u64.wrap(next[lane] +% limit)
-    }
-
-    while bits >= width {
-      invariant if bits < width {
-        every i in 0..lanes { -limit <= next[i] < limit }
-      }
-
-      bits = 0
-      for lane in 0..lanes {
-        has_left = u64.wrap(next[lane] +% limit) >= width
-        next[lane] = if has_left { next[lane] >> scale_bits } else { next[lane] }
-        current[lane] = if has_left { current[lane] >> scale_bits } else { current[lane] }
-        scale[lane] = if has_left { scale[lane] +% 1 } else { scale[lane] }
-        factor = if has_left { 1.0 / F64(1 << scale_bits) } else { 1.0 }
-        even_re[lane] *= factor
-        even_im[lane] *= factor
-        odd_re[lane] *= factor
-        odd_im[lane] *= factor
-        bits |= u64.wrap(next[lane] +% limit)
-      }
-    }
-
-    for lane in 0..lanes {
-      previous[lane] = current[lane]
-      current[lane] = next[lane] <<% step.shift
-    }
+    rows.add(weights[k])
+    rows.advance(step, height)
   }
 
   var totals = [ScaledParts { parts: Parts { even: Complex {}, odd: Complex {} }, scale: 0 }; lanes]
   for lane in 0..lanes {
-    even = Complex { re: even_re[lane], im: even_im[lane] }
-    odd = Complex { re: odd_re[lane], im: odd_im[lane] }
-    totals[lane] = ScaledParts { parts: Parts { even, odd }, scale: scale[lane] }
+    totals[lane] = ScaledParts { parts: rows.parts(lane), scale: rows.scale[lane] }
   }
 
   totals
 }
+
+// Each lane's two terms and its sums, laid out so that a field is a vector.
+data Rows {
+  previous: [Int; lanes] = [0; lanes],
+  current: [Int; lanes] = [0; lanes],
+  scale: [Int; lanes] = [0; lanes],
+  even_re: [F64; lanes] = [0.0; lanes],
+  even_im: [F64; lanes] = [0.0; lanes],
+  odd_re: [F64; lanes] = [0.0; lanes],
+  odd_im: [F64; lanes] = [0.0; lanes],
+}
+
+type Lane = Int where 0 <= it < lanes
+
+inline fn Rows.parts(self, lane: Lane) -> Parts {
+  Parts {
+    even: Complex { re: @even_re[lane], im: @even_im[lane] },
+    odd: Complex { re: @odd_re[lane], im: @odd_im[lane] },
+  }
+}
+
+// Adds each lane's current term, times the weight, to its sums.
+inline fn Rows.add(edit self, weight: Parts) {
+  for lane in 0..lanes {
+    term = F64(@current[lane])
+    @even_re[lane] = term.mul_add(weight.even.re, @even_re[lane])
+    @even_im[lane] = term.mul_add(weight.even.im, @even_im[lane])
+    @odd_re[lane] = term.mul_add(weight.odd.re, @odd_re[lane])
+    @odd_im[lane] = term.mul_add(weight.odd.im, @odd_im[lane])
+  }
+}
+
+// This is Terms.advance, in every lane.
+inline fn Rows.advance(edit self, step: Step, heights: [Height; lanes]) {
+  proved require every i in 0..lanes { fits(@previous[i]) and fits(@current[i]) }
+
+  claim every i in 0..lanes { fits(@previous[i]) and fits(@current[i]) }
+
+  limit = band_top >> step.shift
+  var next = [0; lanes]
+  for lane in 0..lanes {
+    next[lane] = step.next_term(heights[lane], @previous[lane], @current[lane])
+  }
+
+  // Each pass takes 8 bits off every term that's outside the band, so three are enough.
+  for pass in 0..3 {
+    invariant every i in 0..lanes { fits(@current[i]) }
+    invariant every i in 0..lanes { is_within(next[i], max(limit, 1 << (63 - 8 * pass))) }
+
+    if are_within(next, limit) { break }
+    @rescale(edit next, limit)
+  }
+
+  for lane in 0..lanes {
+    @previous[lane] = @current[lane]
+    @current[lane] = next[lane] <<% step.shift
+  }
+}
+
+// Takes one step of the scale counter, in each lane whose next term has left the band.
+inline fn Rows.rescale(edit self, edit next: [Int; lanes], limit: Int) {
+  proved require is_limit(limit)
+
+  claim every i in 0..lanes {
+    if is_within((old next)[i], limit) {
+      next[i] == (old next)[i] and @current[i] == (old @current)[i]
+    } else {
+      next[i] == (old next)[i] >> scale_bits and @current[i] == (old @current)[i] >> scale_bits
+    }
+  }
+
+  for lane in 0..lanes {
+    has_left = u64.wrap(next[lane] +% limit) >= u64.wrap(2 *% limit)
+    next[lane] = if has_left { next[lane] >> scale_bits } else { next[lane] }
+    @current[lane] = if has_left { @current[lane] >> scale_bits } else { @current[lane] }
+    @scale[lane] = if has_left { @scale[lane] +% 1 } else { @scale[lane] }
+    factor = if has_left { 1.0 / F64(1 << scale_bits) } else { 1.0 }
+    @even_re[lane] *= factor
+    @even_im[lane] *= factor
+    @odd_re[lane] *= factor
+    @odd_im[lane] *= factor
+  }
+}
+
+// A term is in the band if adding `limit` puts it below twice that. It's a power of two, so one
+// test of all the lanes' bits tells whether any has left.
+inline fn are_within(terms: [Int; lanes], limit: Int) -> Bool {
+  proved require is_limit(limit)
+
+  claim result == every i in 0..lanes { is_within(terms[i], limit) }
+
+  var bits: u64 = 0
+  for lane in 0..lanes {
+    invariant (bits < 2 * limit) == every i in 0..lane { is_within(terms[i], limit) }
+
+    bits |= u64.wrap(terms[lane] +% limit)
+  }
+
+  bits < u64.wrap(2 *% limit)
+}
+
+spec fn is_limit(limit: Int) -> Bool { 1 << 44 <= limit <= 1 << 60 and limit & (limit - 1) == 0 }
+
+spec fn is_within(term: Int, limit: Int) -> Bool { -limit <= term < limit }
 
 // Applies the scale, and the factor of the latitude's sine that odd harmonics lack in the
 // recurrence.
