@@ -5,6 +5,7 @@ pub module
 import ./coefficients
 import ./complex
 import ./latitude
+import ./model
 import ./recurrence
 import ./refusal
 import ./rings
@@ -23,6 +24,9 @@ pub const max_degree = refusal.max_degree
 // longitude). The order runs from 0 to the degree.
 pub fn harmonic(degree: Int, order: Int, at: Latitude) -> Scaled fails Refusal {
   claim succeeds == (0 <= order <= degree <= max_degree)
+  claim if succeeds and not at.is_south {
+    result == model.northern_value(degree, order, at.parallel)
+  }
 
   refusal.check_harmonic(degree, order)
   value = recurrence.northern_value(degree, order, at.parallel)

@@ -15,6 +15,7 @@
 
 import math { pi }
 import ./latitude { Height, Parallel }
+import ./model { ModelTerms, rescalings, scaled_down, terms_after }
 import ./refusal { Degree }
 import ./scaled { Scaled, band_bits, band_bottom, band_top, scale_bits }
 
@@ -41,6 +42,7 @@ internal fn starting_term(order: Degree, parallel: Parallel) -> Scaled {
   // The scale counter always has room, so the term is zero only where it really is.
   claim never panics
   claim (result.mantissa == 0) == (order > 0 and parallel.cosine.mantissa == 0)
+  claim result.scale.abs() <= 16_000_000
 
   equator_value(order).times_power(parallel.cosine, order)
 }
@@ -146,9 +148,15 @@ internal fn Terms.starting_at(start: Scaled) -> Terms {
   Terms { previous: 0, current: start.mantissa, scale: start.scale }
 }
 
+spec fn Terms.modeled(self) -> ModelTerms {
+  ModelTerms { previous: @previous, current: @current, scale: @scale }
+}
+
 // The terms grow until they start to oscillate, and then keep their size. So they can only leave
 // the band at its top, and a term that's small is just near a zero of the harmonic.
 internal fn Terms.advance(edit self, step: Step, height: Height) {
+  claim @modeled() == (old self).modeled().stepped(step, height)
+
   // A rescaled term is still in the band, so rescaling never takes it to zero.
   claim @scale == old @scale or @current.abs() >= band_bottom
 
@@ -161,7 +169,12 @@ internal fn Terms.advance(edit self, step: Step, height: Height) {
 
   limit = band_top >> step.shift
   var next = step.next_term(height, @previous, @current)
+  spec first = next
   while not (-limit <= next < limit) {
+    spec moves = @scale - old @scale
+
+    invariant 0 <= moves <= rescalings(first, limit)
+    invariant next == scaled_down(first, moves) and @current == scaled_down(old @current, moves)
     decreases next.abs()
 
     next >>= scale_bits
@@ -177,13 +190,19 @@ internal fn Terms.advance(edit self, step: Step, height: Height) {
 internal fn northern_value(degree: Degree, order: Degree, parallel: Parallel) -> Scaled {
   require order <= degree
 
+  claim result == model.northern_value(degree, order, parallel)
+
   start = starting_term(order, parallel)
   if degree == order { return start }
 
   steps = steps_up_to(degree, order)
   last = steps.size - 1
   var terms = Terms.starting_at(start)
-  for step in steps[..last] { terms.advance(step, parallel.height) }
+  for k, step in steps[..last] {
+    invariant terms.modeled() == terms_after(k, steps, start, parallel.height)
+
+    terms.advance(step, parallel.height)
+  }
 
   if (degree - order) % 2 == 1 {
     return Scaled.from_float(steps[last].gain * F64(terms.current), terms.scale)

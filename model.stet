@@ -1,0 +1,81 @@
+// What the package works out, for claims to compare the code with. It takes one latitude at a time,
+// with no vectors, threads or batches, and none of it is compiled.
+
+import ./latitude { Height, Parallel }
+import ./recurrence { Mantissa, Step, starting_term, steps_up_to }
+import ./refusal { Degree }
+import ./scaled { Scaled, band_bottom, band_top }
+
+// Two neighboring terms of the recurrence, each times 256^scale.
+internal spec data ModelTerms { previous: Mantissa, current: Mantissa, scale: Int }
+
+// Returns the terms after the first `count` steps.
+internal spec fn terms_after(
+  count: Int,
+  steps: [Step],
+  start: Scaled,
+  height: Height,
+) -> ModelTerms {
+  require 0 <= count <= steps.size
+
+  claim start.scale <= result.scale <= start.scale + 3 * count
+
+  if count == 0 {
+    return ModelTerms { previous: 0, current: start.mantissa, scale: start.scale }
+  }
+
+  terms_after(count - 1, steps, start, height).stepped(steps[count - 1], height)
+}
+
+internal spec fn ModelTerms.stepped(self, step: Step, height: Height) -> ModelTerms {
+  // The scale never moves unless the new term would leave the band, and a term that has been
+  // rescaled is still far from zero.
+  claim @scale <= result.scale <= @scale + 3
+  claim result.scale == @scale or result.current.abs() >= band_bottom
+
+  next = step.next_term(height, @previous, @current)
+  moves = rescalings(next, band_top >> step.shift)
+  ModelTerms {
+    previous: scaled_down(@current, moves),
+    current: scaled_down(next, moves) * (1 << step.shift),
+    scale: @scale + moves,
+  }
+}
+
+// Returns how many steps of the scale counter it takes to bring a term within a limit.
+internal spec fn rescalings(term: Int, limit: Int) -> Int {
+  if is_within(term, limit) { return 0 }
+  if is_within(term >> 8, limit) { return 1 }
+  if is_within(term >> 16, limit) { 2 } else { 3 }
+}
+
+internal spec fn scaled_down(term: Int, moves: Int) -> Int {
+  match moves {
+    0 => term
+    1 => term >> 8
+    2 => term >> 16
+    else => term >> 24
+  }
+}
+
+internal spec fn is_within(term: Int, limit: Int) -> Bool { -limit <= term < limit }
+
+// Returns a harmonic in the northern hemisphere.
+internal spec fn northern_value(degree: Degree, order: Degree, parallel: Parallel) -> Scaled {
+  require order <= degree
+
+  start = starting_term(order, parallel)
+  if degree == order { return start }
+
+  steps = steps_up_to(degree, order)
+  k = (degree - order) / 2
+  terms = terms_after(k, steps, start, parallel.height)
+  if (degree - order) % 2 == 1 {
+    return Scaled.from_float(steps[k].gain * F64(terms.current), terms.scale).times(parallel.sine)
+  }
+
+  Scaled.from_float(
+    steps[k].below * F64(terms.current) + steps[k - 1].above * F64(terms.previous),
+    terms.scale,
+  )
+}
