@@ -1,7 +1,9 @@
 // What the package works out, for claims to compare the code with. It takes one latitude at a time,
 // with no vectors, threads or batches, and none of it is compiled.
 
+import ./complex { Complex }
 import ./latitude { Height, Parallel }
+import ./order_sums { Parts }
 import ./recurrence { Mantissa, Step, starting_term, steps_up_to }
 import ./refusal { Degree }
 import ./scaled { Scaled, band_bottom, band_top }
@@ -78,4 +80,41 @@ internal spec fn northern_value(degree: Degree, order: Degree, parallel: Paralle
     steps[k].below * F64(terms.current) + steps[k - 1].above * F64(terms.previous),
     terms.scale,
   )
+}
+
+// Returns the first `count` terms times their weights, added up in the units of the latest terms.
+internal spec fn sums_after(
+  count: Int,
+  steps: [Step],
+  weights: [Parts],
+  start: Scaled,
+  height: Height,
+) -> Parts {
+  require 0 <= count <= steps.size, weights.size == steps.size
+
+  if count == 0 { return Parts { even: Complex {}, odd: Complex {} } }
+
+  earlier = terms_after(count - 1, steps, start, height)
+  sums = sums_after(count - 1, steps, weights, start, height)
+  moves = terms_after(count, steps, start, height).scale - earlier.scale
+  shrunk(plus_term(sums, earlier.current, weights[count - 1]), moves)
+}
+
+internal spec fn plus_term(sums: Parts, term: Mantissa, weight: Parts) -> Parts {
+  Parts {
+    even: plus_product(sums.even, F64(term), weight.even),
+    odd: plus_product(sums.odd, F64(term), weight.odd),
+  }
+}
+
+spec fn plus_product(sum: Complex, term: F64, weight: Complex) -> Complex {
+  Complex { re: term.mul_add(weight.re, sum.re), im: term.mul_add(weight.im, sum.im) }
+}
+
+// Returns the sums after some steps of the scale counter.
+internal spec fn shrunk(sums: Parts, moves: Int) -> Parts {
+  if moves <= 0 { return sums }
+
+  Parts { even, odd } = shrunk(sums, moves - 1)
+  Parts { even: even / 256.0, odd: odd / 256.0 }
 }

@@ -3,11 +3,15 @@
 
 import ./complex { Complex }
 import ./latitude { Height, Parallel }
+import ./model {
+  ModelTerms, is_within, plus_term, rescalings, scaled_down, shrunk, sums_after, terms_after,
+}
 import ./recurrence { Step }
 import ./refusal { Degree }
 import ./scaled { Scaled, band_top, scale_bits }
 
 const lanes = 16
+const scale_factor = F64(1 << scale_bits)
 
 // The part of a sum that's the same in both hemispheres, and the part that changes sign.
 internal data Parts { even: Complex, odd: Complex }
@@ -58,8 +62,15 @@ simd fn sum_lanes(
   heights: [Height; lanes],
 ) -> [ScaledParts; lanes] {
   require weights.size == steps.size
+  proved require every start in starts { start.scale.abs() <= 16_000_000 }
 
   claim terminates
+
+  // Each lane follows the recurrence that `harmonic` does, whatever is in the others.
+  claim every i in 0..lanes {
+    result[i].scale == terms_after(steps.size, steps, starts[i], heights[i]).scale
+      and identical(result[i].parts, sums_after(steps.size, steps, weights, starts[i], heights[i]))
+  }
 
   var rows = Rows {}, height: [Height; lanes] = [0; lanes]
   for lane in 0..lanes {
@@ -69,7 +80,14 @@ simd fn sum_lanes(
   }
 
   for k, step in steps {
-    invariant every i in 0..lanes { fits(rows.previous[i]) and fits(rows.current[i]) }
+    invariant every i in 0..lanes { height[i] == heights[i] and rows.fits(i) }
+    invariant every i in 0..lanes {
+      rows.terms(i) == terms_after(k, steps, starts[i], heights[i])
+    }
+
+    invariant every i in 0..lanes {
+      identical(rows.parts(i), sums_after(k, steps, weights, starts[i], heights[i]))
+    }
 
     rows.add(weights[k])
     rows.advance(step, height)
@@ -103,8 +121,24 @@ inline fn Rows.parts(self, lane: Lane) -> Parts {
   }
 }
 
+spec fn Rows.fits(self, lane: Lane) -> Bool {
+  is_within(@previous[lane], band_top) and is_within(@current[lane], band_top)
+}
+
+spec fn Rows.terms(self, lane: Lane) -> ModelTerms {
+  require @fits(lane)
+
+  ModelTerms { previous: @previous[lane], current: @current[lane], scale: @scale[lane] }
+}
+
 // Adds each lane's current term, times the weight, to its sums.
 inline fn Rows.add(edit self, weight: Parts) {
+  proved require every i in 0..lanes { @fits(i) }
+
+  claim every i in 0..lanes {
+    identical(@parts(i), plus_term((old self).parts(i), @current[i], weight))
+  }
+
   for lane in 0..lanes {
     term = F64(@current[lane])
     @even_re[lane] = term.mul_add(weight.even.re, @even_re[lane])
@@ -116,9 +150,15 @@ inline fn Rows.add(edit self, weight: Parts) {
 
 // This is Terms.advance, in every lane.
 inline fn Rows.advance(edit self, step: Step, heights: [Height; lanes]) {
-  proved require every i in 0..lanes { fits(@previous[i]) and fits(@current[i]) }
+  proved require every i in 0..lanes { @fits(i) and @scale[i].abs() <= 1 << 60 }
 
-  claim every i in 0..lanes { fits(@previous[i]) and fits(@current[i]) }
+  claim every i in 0..lanes {
+    @fits(i) and @terms(i) == (old self).terms(i).stepped(step, heights[i])
+  }
+
+  claim every i in 0..lanes {
+    identical(@parts(i), shrunk((old self).parts(i), @scale[i] - (old @scale)[i]))
+  }
 
   limit = band_top >> step.shift
   var next = [0; lanes]
@@ -127,9 +167,12 @@ inline fn Rows.advance(edit self, step: Step, heights: [Height; lanes]) {
   }
 
   // Each pass takes 8 bits off every term that's outside the band, so three are enough.
+  spec first = next
   for pass in 0..3 {
-    invariant every i in 0..lanes { fits(@current[i]) }
-    invariant every i in 0..lanes { is_within(next[i], max(limit, 1 << (63 - 8 * pass))) }
+    invariant every i in 0..lanes {
+      moves = min(pass, rescalings(first[i], limit))
+      next[i] == scaled_down(first[i], moves) and @has_moved(old self, i, moves)
+    }
 
     if are_within(next, limit) { break }
     @rescale(edit next, limit)
@@ -143,27 +186,36 @@ inline fn Rows.advance(edit self, step: Step, heights: [Height; lanes]) {
 
 // Takes one step of the scale counter, in each lane whose next term has left the band.
 inline fn Rows.rescale(edit self, edit next: [Int; lanes], limit: Int) {
-  proved require is_limit(limit)
+  proved require is_limit(limit), every scale in @scale { scale < Int.max_value() }
 
   claim every i in 0..lanes {
-    if is_within((old next)[i], limit) {
-      next[i] == (old next)[i] and @current[i] == (old @current)[i]
-    } else {
-      next[i] == (old next)[i] >> scale_bits and @current[i] == (old @current)[i] >> scale_bits
-    }
+    moves = Int(not is_within((old next)[i], limit))
+    next[i] == scaled_down((old next)[i], moves) and @has_moved(old self, i, moves)
   }
 
   for lane in 0..lanes {
+    invariant every i in 0..lanes {
+      moves = Int(i < lane and not is_within((old next)[i], limit))
+      next[i] == scaled_down((old next)[i], moves) and @has_moved(old self, i, moves)
+    }
+
     has_left = u64.wrap(next[lane] +% limit) >= u64.wrap(2 *% limit)
     next[lane] = if has_left { next[lane] >> scale_bits } else { next[lane] }
     @current[lane] = if has_left { @current[lane] >> scale_bits } else { @current[lane] }
     @scale[lane] = if has_left { @scale[lane] +% 1 } else { @scale[lane] }
-    factor = if has_left { 1.0 / F64(1 << scale_bits) } else { 1.0 }
-    @even_re[lane] *= factor
-    @even_im[lane] *= factor
-    @odd_re[lane] *= factor
-    @odd_im[lane] *= factor
+    @even_re[lane] = if has_left { @even_re[lane] / scale_factor } else { @even_re[lane] }
+    @even_im[lane] = if has_left { @even_im[lane] / scale_factor } else { @even_im[lane] }
+    @odd_re[lane] = if has_left { @odd_re[lane] / scale_factor } else { @odd_re[lane] }
+    @odd_im[lane] = if has_left { @odd_im[lane] / scale_factor } else { @odd_im[lane] }
   }
+}
+
+// True if a lane has had so many steps of its scale counter, which its term and its sums have
+// followed.
+spec fn Rows.has_moved(self, earlier: Rows, lane: Lane, moves: Int) -> Bool {
+  @scale[lane] == earlier.scale[lane] + moves
+    and @current[lane] == scaled_down(earlier.current[lane], moves)
+    and identical(@parts(lane), shrunk(earlier.parts(lane), moves))
 }
 
 // A term is in the band if adding `limit` puts it below twice that. It's a power of two, so one
@@ -185,8 +237,6 @@ inline fn are_within(terms: [Int; lanes], limit: Int) -> Bool {
 
 spec fn is_limit(limit: Int) -> Bool { 1 << 44 <= limit <= 1 << 60 and limit & (limit - 1) == 0 }
 
-spec fn is_within(term: Int, limit: Int) -> Bool { -limit <= term < limit }
-
 // Applies the scale, and the factor of the latitude's sine that odd harmonics lack in the
 // recurrence.
 fn ScaledParts.unscaled(self, sine: Scaled) -> Parts {
@@ -196,5 +246,3 @@ fn ScaledParts.unscaled(self, sine: Scaled) -> Parts {
     odd: odd.ldexp((@scale + sine.scale) * scale_bits + scaled.band_bits),
   }
 }
-
-spec fn fits(mantissa: Int) -> Bool { -band_top <= mantissa < band_top }
