@@ -3,9 +3,9 @@
 
 import ./complex { Complex }
 import ./latitude { Height, Parallel }
-import ./order_sums { Parts }
+import ./order_sums { Parts, ScaledParts, weights_for }
 import ./recurrence { Mantissa, Step, starting_term, steps_up_to }
-import ./refusal { Degree }
+import ./refusal { Degree, max_degree }
 import ./scaled { Scaled, band_bottom, band_top }
 
 // Two neighboring terms of the recurrence, each times 256^scale.
@@ -80,6 +80,19 @@ internal spec fn northern_value(degree: Degree, order: Degree, parallel: Paralle
     steps[k].below * F64(terms.current) + steps[k - 1].above * F64(terms.previous),
     terms.scale,
   )
+}
+
+// Returns the sum of one order's coefficients times their harmonics, on one parallel.
+internal spec fn order_sum(order: Degree, column: [Complex], parallel: Parallel) -> Parts {
+  opaque
+
+  require 0 < column.size <= max_degree + 1 - order
+
+  start = starting_term(order, parallel)
+  steps = steps_up_to(order + column.size - 1, order)
+  parts = sums_after(steps.size, steps, weights_for(steps, column), start, parallel.height)
+  scale = terms_after(steps.size, steps, start, parallel.height).scale
+  ScaledParts { parts, scale }.unscaled(parallel.sine)
 }
 
 // Returns the first `count` terms times their weights, added up in the units of the latest terms.

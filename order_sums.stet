@@ -7,7 +7,7 @@ import ./model {
   ModelTerms, is_within, plus_term, rescalings, scaled_down, shrunk, sums_after, terms_after,
 }
 import ./recurrence { Step }
-import ./refusal { Degree }
+import ./refusal { Degree, max_degree }
 import ./scaled { Scaled, band_top, scale_bits }
 
 const lanes = 16
@@ -17,17 +17,29 @@ const scale_factor = F64(1 << scale_bits)
 internal data Parts { even: Complex, odd: Complex }
 
 // Parts that are still in the units of the recurrence, so each is to be multiplied by 256^scale.
-data ScaledParts { parts: Parts, scale: Int }
+internal data ScaledParts { parts: Parts, scale: Int }
 
 // Returns the sum of coefficient times harmonic on each parallel, in the north and at longitude
 // zero. `column` has the coefficients from degree `order` up.
 internal fn sum_order(order: Degree, column: [Complex], parallels: [Parallel]) -> List<Parts> {
-  require not column.is_empty()
+  require 0 < column.size <= max_degree + 1 - order
+
+  claim result.size == parallels.size
+  claim every i, parallel in parallels {
+    identical(result[i], model.order_sum(order, column, parallel))
+  }
 
   steps = recurrence.steps_up_to(order + column.size - 1, order)
   weights = weights_for(steps, column)
   var sums = List<Parts>()
-  for group in parallels.chunks(lanes) {
+  for first in 0..parallels.size by lanes {
+    invariant sums.size == min(first, parallels.size)
+    invariant every i in 0..sums.size {
+      identical(sums[i], model.order_sum(order, column, parallels[i]))
+    }
+
+    group = parallels[first..min(first + lanes, parallels.size)]
+
     // Spare lanes stay at zero.
     var starts = [scaled.zero; lanes], heights: [Height; lanes] = [0; lanes]
     for lane, parallel in group {
@@ -44,7 +56,11 @@ internal fn sum_order(order: Degree, column: [Complex], parallels: [Parallel]) -
 
 // Returns what each term of the recurrence is to be multiplied by, which is the same on any
 // parallel.
-fn weights_for(steps: [Step], column: [Complex]) -> List<Parts> {
+internal fn weights_for(steps: [Step], column: [Complex]) -> List<Parts> {
+  require steps.size == (column.size + 1) / 2
+
+  claim result.size == steps.size
+
   List.filled_by(steps.size, k => {
     // The degrees past the end of the column have no coefficients.
     odd = column.get(2 * k + 1) else Complex {}
@@ -239,7 +255,7 @@ spec fn is_limit(limit: Int) -> Bool { 1 << 44 <= limit <= 1 << 60 and limit & (
 
 // Applies the scale, and the factor of the latitude's sine that odd harmonics lack in the
 // recurrence.
-fn ScaledParts.unscaled(self, sine: Scaled) -> Parts {
+internal fn ScaledParts.unscaled(self, sine: Scaled) -> Parts {
   odd = @parts.odd * (F64(sine.mantissa) / F64(band_top))
   Parts {
     even: @parts.even.ldexp(@scale * scale_bits),
