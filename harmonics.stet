@@ -39,5 +39,17 @@ pub fn harmonic(degree: Int, order: Int, at: Latitude) -> Scaled fails Refusal {
 //
 // It uses every core. Pass many rings at once, since they share most of the work.
 pub fn evaluate(pattern: Coefficients, around: [Ring]) -> List<List<F64>> fails Refusal {
+  // Each ring gets the values that it has alone, and a call is refused only if one of them would
+  // be.
+  claim succeeds == every ring in around { model.is_accepted(pattern, ring) }
+  claim if succeeds { rings.are_values_of(result, pattern, around) }
+
+  // No value is infinite or NaN.
+  claim if succeeds {
+    every values in result {
+      every value in values { value.is_finite() }
+    }
+  }
+
   rings.evaluate(pattern, around)
 }

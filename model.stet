@@ -1,11 +1,14 @@
 // What the package works out, for claims to compare the code with. It takes one latitude at a time,
 // with no vectors, threads or batches, and none of it is compiled.
 
+import ./coefficients { Coefficients }
 import ./complex { Complex }
+import ./fourier { RingPlan }
 import ./latitude { Height, Parallel }
-import ./order_sums { Parts, ScaledParts, weights_for }
+import ./order_sums { Parts, ScaledParts }
 import ./recurrence { Mantissa, Step, starting_term, steps_up_to }
 import ./refusal { Degree, max_degree }
+import ./rings { Ring, within_one_turn }
 import ./scaled { Scaled, band_bottom, band_top }
 
 // Two neighboring terms of the recurrence, each times 256^scale.
@@ -90,10 +93,23 @@ internal spec fn order_sum(order: Degree, column: [Complex], parallel: Parallel)
 
   start = starting_term(order, parallel)
   steps = steps_up_to(order + column.size - 1, order)
-  parts = sums_after(steps.size, steps, weights_for(steps, column), start, parallel.height)
+  parts = sums_after(steps.size, steps, term_weights(steps, column), start, parallel.height)
   scale = terms_after(steps.size, steps, start, parallel.height).scale
   ScaledParts { parts, scale }.unscaled(parallel.sine)
 }
+
+// Returns what each term is multiplied by. Term k is part of three harmonics, as Step describes.
+internal spec fn term_weights(steps: [Step], column: [Complex]) -> List<Parts> {
+  claim result.size == steps.size
+
+  range_list(0, steps.size).map(k => Parts {
+    even: coefficient(column, 2 * k) * steps[k].below
+      + coefficient(column, 2 * k + 2) * steps[k].above,
+    odd: coefficient(column, 2 * k + 1) * steps[k].gain,
+  })
+}
+
+spec fn coefficient(column: [Complex], at: Int) -> Complex { column.get(at) else Complex {} }
 
 // Returns the first `count` terms times their weights, added up in the units of the latest terms.
 internal spec fn sums_after(
@@ -130,4 +146,44 @@ internal spec fn shrunk(sums: Parts, moves: Int) -> Parts {
 
   Parts { even, odd } = shrunk(sums, moves - 1)
   Parts { even: even / 256.0, odd: odd / 256.0 }
+}
+
+// Returns a pattern's values around one ring.
+internal spec fn ring_values(pattern: Coefficients, ring: Ring) -> List<F64> {
+  opaque
+
+  plan = plan_for(ring.points) else return []
+  plan.values(waves(pattern, ring))
+}
+
+// A ring with no points has no plan. To a proof, nor does one that's too large for memory.
+internal fn plan_for(points: Size) -> RingPlan? {
+  if points == 0 { none } else { RingPlan.new(points) }
+}
+
+internal spec fn waves(pattern: Coefficients, ring: Ring) -> List<Complex> {
+  claim result.size == pattern.by_order.size
+  claim every order, item in result { identical(item, wave(pattern, order, ring)) }
+
+  range_list(0, pattern.by_order.size).map(order => wave(pattern, order, ring))
+}
+
+// Returns one order's wave at a ring's first point.
+internal spec fn wave(pattern: Coefficients, order: Int, ring: Ring) -> Complex {
+  require 0 <= order < pattern.by_order.size
+
+  column = pattern.by_order[order]
+  if column.size == 0 { return Complex {} }
+
+  Parts { even, odd } = order_sum(order, column, ring.latitude.parallel)
+  sum = if ring.latitude.is_south { even - odd } else { even + odd }
+  longitude = within_one_turn(ring.first_longitude_radians)
+  if order == 0 { return sum }
+  if longitude == 0.0 { sum * 2.0 } else { sum * 2.0 * Complex.at_angle(F64(order) * longitude) }
+}
+
+// True if `evaluate` has no reason to refuse this ring.
+internal spec fn is_accepted(pattern: Coefficients, ring: Ring) -> Bool {
+  ring.first_longitude_radians.is_finite()
+    and every value in ring_values(pattern, ring) { value.is_finite() }
 }

@@ -56,10 +56,10 @@ internal fn sum_order(order: Degree, column: [Complex], parallels: [Parallel]) -
 
 // Returns what each term of the recurrence is to be multiplied by, which is the same on any
 // parallel.
-internal fn weights_for(steps: [Step], column: [Complex]) -> List<Parts> {
+fn weights_for(steps: [Step], column: [Complex]) -> List<Parts> {
   require steps.size == (column.size + 1) / 2
 
-  claim result.size == steps.size
+  claim result.size == steps.size and identical(result, model.term_weights(steps, column))
 
   List.filled_by(steps.size, k => {
     // The degrees past the end of the column have no coefficients.

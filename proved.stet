@@ -1,7 +1,7 @@
 // Laws about the public calls. This file is only here for its proofs, and users can't import it.
 
 import math { pi }
-import ./harmonics { Latitude, harmonic }
+import ./harmonics { Coefficients, Latitude, Ring, evaluate, harmonic }
 
 pub fn mirrored_latitudes_agree(degree: Int, order: Int, at: Latitude) -> Bool {
   require 0 <= order <= degree <= 100_000
@@ -48,4 +48,29 @@ pub fn starting_term_survives_at_any_angle(order: Int, degrees: F64, radians: F6
 
   harmonic(order, order, Latitude.from_degrees(degrees)).mantissa != 0
     and harmonic(order, order, Latitude.from_radians(radians)).mantissa != 0
+}
+
+// A ring has the same bits in any two calls, whatever else they ask for and in whatever order.
+pub proof fn other_rings_change_no_bits(
+  pattern: Coefficients,
+  first: [Ring],
+  second: [Ring],
+  i: Size,
+  j: Size,
+) {
+  require i < first.size, j < second.size, identical(first[i], second[j])
+
+  claim if evaluate(pattern, first) returns these and evaluate(pattern, second) returns those {
+    identical(these[i], those[j])
+  }
+}
+
+// Rings that were accepted are never refused for being reordered, repeated or fewer.
+pub fn reordered_rings_are_accepted(pattern: Coefficients, rings: [Ring], picks: [Size]) -> Bool {
+  require picks.all(pick => pick < rings.size)
+
+  claim succeeds and result
+
+  _ = evaluate(pattern, rings) catch _ { return true }
+  evaluate(pattern, picks.map(pick => rings[pick])).size == picks.size
 }

@@ -7,6 +7,7 @@ import ./coefficients { Coefficients }
 import ./complex { Complex }
 import ./fourier { RingPlan }
 import ./latitude { Latitude, Parallel }
+import ./model
 import ./order_sums { Parts }
 import ./refusal { Refusal }
 
@@ -26,6 +27,9 @@ internal fn evaluate(
 ) -> List<List<F64>> fails Refusal {
   require batch_size > 0
 
+  claim succeeds == every ring in rings { model.is_accepted(coefficients, ring) }
+  claim if succeeds { are_values_of(result, coefficients, rings) }
+
   if rings.find_where(ring => not ring.first_longitude_radians.is_finite()) is some(index) {
     fail :longitude_not_finite(index)
   }
@@ -33,24 +37,67 @@ internal fn evaluate(
   // Sorting puts a ring next to its mirror image, and fills each vector with terms that grow alike.
   var indexes = List.filled_by(rings.size, index => index).filter(index => rings[index].points > 0)
   indexes.sort_by_int(index => rings[index].latitude.parallel.height)
+  prove every index in indexes { 0 <= index < rings.size and rings[index].points > 0 }
+  prove every index, ring in rings { ring.points == 0 or indexes.has(index) }
 
   var values = List.filled(rings.size, List<F64>())
-  for batch in indexes.chunks(batch_size) {
+  for first in 0..indexes.size by batch_size {
+    invariant has_done(min(first, indexes.size), indexes, values, coefficients, rings)
+
+    batch = indexes[first..].first_items(batch_size)
     for i, ring_values in take evaluate_batch(coefficients, batch.map(index => rings[index])) {
+      invariant has_done(first + i, indexes, values, coefficients, rings)
+
       values[batch[i]] = ring_values
     }
   }
 
+  prove are_values_of(values, coefficients, rings)
+
   if not values.all(ring => ring.all(value => value.is_finite())) { fail :overflow }
   values
+}
+
+// True if the first `count` of the indexes have their values, and so do the rings with no points.
+spec fn has_done(
+  count: Int,
+  indexes: [Int],
+  values: [List<F64>],
+  coefficients: Coefficients,
+  rings: [Ring],
+) -> Bool {
+  values.size == rings.size and 0 <= count <= indexes.size and every index, ring in rings {
+    if ring.points == 0 or indexes[..count].has(index) {
+      identical(values[index], model.ring_values(coefficients, ring))
+    }
+  }
+}
+
+// True if each ring has the values that it has alone.
+internal spec fn are_values_of(
+  values: [List<F64>],
+  coefficients: Coefficients,
+  rings: [Ring],
+) -> Bool {
+  values.size == rings.size
+    and every i, ring in rings { identical(values[i], model.ring_values(coefficients, ring)) }
 }
 
 // A ring, and where its parallel is among those of its batch.
 data Placed { ring: Ring, slot: Size }
 
 fn evaluate_batch(coefficients: Coefficients, rings: [Ring]) -> List<List<F64>> {
+  proved require every ring in rings { ring.points > 0 }
+
+  claim are_values_of(result, coefficients, rings)
+
   var parallels = List<Parallel>(), placed = List<Placed>()
-  for ring in rings {
+  for at, ring in rings {
+    invariant placed.size == at
+    invariant every i, each in placed {
+      identical(each.ring, rings[i]) and parallels.get(each.slot) == rings[i].latitude.parallel
+    }
+
     if parallels.last() != ring.latitude.parallel { parallels.push(ring.latitude.parallel) }
     placed.push(Placed { ring, slot: parallels.size - 1 })
   }
@@ -61,24 +108,77 @@ fn evaluate_batch(coefficients: Coefficients, rings: [Ring]) -> List<List<F64>> 
     order_sums.sum_order(order, columns[order], parallels)
   })
 
-  threads.map(placed.chunks(rings_per_job).list(), job => evaluate_job(sums, job)).flatten()
+  prove every each in placed {
+    each.ring.points > 0 and has_sums_for(each, sums, coefficients)
+  }
+
+  jobs = threads.filled_by(placed.size.ceil_div(rings_per_job), job => {
+    evaluate_job(sums, placed.chunk_up_to(job, rings_per_job), coefficients)
+  })
+
+  var values = List<List<F64>>()
+  for job, job_values in take jobs {
+    invariant are_values_of(values, coefficients, rings[..min(job * rings_per_job, rings.size)])
+
+    values.append(job_values)
+  }
+
+  values
 }
 
-fn evaluate_job(sums: [List<Parts>], job: [Placed]) -> List<List<F64>> {
-  var values = List<List<F64>>()
-  for same_size in job.chunks_by(placed => placed.ring.points) {
-    plan = RingPlan.new(same_size[0].ring.points)
-    for placed in same_size { values.push(plan.values(waves_around(sums, placed))) }
+// True if the ring's slot holds each order's sum on the ring's own parallel.
+spec fn has_sums_for(placed: Placed, sums: [List<Parts>], coefficients: Coefficients) -> Bool {
+  sums.size == coefficients.by_order.size and every order, column in coefficients.by_order {
+    if column.size > 0 {
+      placed.slot < sums[order].size
+        and identical(
+          sums[order][placed.slot],
+          model.order_sum(order, column, placed.ring.latitude.parallel),
+        )
+    }
+  }
+}
+
+fn evaluate_job(sums: [List<Parts>], job: [Placed], coefficients: Coefficients) -> List<List<F64>> {
+  proved require job.size > 0
+  proved require every placed in job {
+    placed.ring.points > 0 and has_sums_for(placed, sums, coefficients)
+  }
+
+  claim result.size == job.size
+  claim every i, placed in job {
+    identical(result[i], model.ring_values(coefficients, placed.ring))
+  }
+
+  var values = List<List<F64>>(), points = job[0].ring.points
+  var plan = RingPlan.new(points)
+  for at, placed in job {
+    invariant model.plan_for(points) is some(fresh) and identical(plan, fresh)
+    invariant values.size == at
+    invariant every i in 0..at {
+      identical(values[i], model.ring_values(coefficients, job[i].ring))
+    }
+
+    if placed.ring.points != points {
+      points = placed.ring.points
+      plan = RingPlan.new(points)
+    }
+
+    values.push(plan.values(waves_around(sums, placed, coefficients)))
   }
 
   values
 }
 
 // Returns each order's wave at the ring's first point. An order with no coefficients has no sums.
-fn waves_around(sums: [List<Parts>], placed: Placed) -> List<Complex> {
+fn waves_around(sums: [List<Parts>], placed: Placed, coefficients: Coefficients) -> List<Complex> {
+  proved require has_sums_for(placed, sums, coefficients)
+
+  claim identical(result, model.waves(coefficients, placed.ring))
+
   longitude = within_one_turn(placed.ring.first_longitude_radians)
   List.filled_by(sums.size, order => {
-    if sums[order].is_empty() { return Complex {} }
+    if coefficients.by_order[order].is_empty() { return Complex {} }
 
     Parts { even, odd } = sums[order][placed.slot]
     wave = if placed.ring.latitude.is_south { even - odd } else { even + odd }
@@ -95,7 +195,7 @@ fn waves_around(sums: [List<Parts>], placed: Placed) -> List<Complex> {
 
 // Takes whole turns off an angle. `% tau` would be off by tau's own rounding error for each of
 // them.
-fn within_one_turn(radians: F64) -> F64 {
+internal fn within_one_turn(radians: F64) -> F64 {
   if radians.abs() < tau {
     radians
   } else {
