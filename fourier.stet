@@ -10,9 +10,17 @@ internal type RingPlan {
   turns: List<Complex>,
   transform: Transform,
 }
+  where if points % 2 == 1 {
+    transform.size() == points
+  } else {
+    transform.size() == points / 2 and turns.size == points / 2
+  }
 
 internal fn RingPlan.new(points: Size) -> RingPlan {
   require points > 0
+
+  claim never panics
+  claim result.points == points
 
   if points % 2 == 1 {
     return RingPlan { points, turns: [], transform: Transform.new(points) }
@@ -24,6 +32,9 @@ internal fn RingPlan.new(points: Size) -> RingPlan {
 // Returns the sum over m of Re(waves[m] * e^(i m longitude)), at evenly spaced longitudes from
 // zero.
 internal fn RingPlan.values(self, waves: [Complex]) -> List<F64> {
+  claim never panics
+  claim result.size == @points
+
   // The points can't tell a wave from those a whole number of cycles faster, so those are added up.
   var folded = List.filled(@points, Complex {})
   for cycle in waves.chunks(@points) {
@@ -48,14 +59,29 @@ internal fn RingPlan.values(self, waves: [Complex]) -> List<F64> {
 type Transform = power_of_two(Butterflies) | chirp(Chirp)
 
 fn Transform.new(size: Size) -> Transform {
+  require size > 0
+
+  claim result.size() == size
+
   if size.is_power_of_two() {
-    :power_of_two(Butterflies.new(size))
+    :power_of_two(Butterflies.new(size.bit_width() - 1))
   } else {
     :chirp(Chirp.new(size))
   }
 }
 
+fn Transform.size(self) -> Size {
+  match self {
+    :power_of_two(butterflies) => butterflies.turns.size
+    :chirp(chirp) => chirp.chirp.size
+  }
+}
+
 fn Transform.apply(self, take values: List<Complex>) -> List<Complex> {
+  require values.size == @size()
+
+  claim result.size == values.size
+
   match self {
     :power_of_two(butterflies) => butterflies.apply(values)
     :chirp(chirp) => chirp.apply(values)
@@ -64,27 +90,40 @@ fn Transform.apply(self, take values: List<Complex>) -> List<Complex> {
 
 // The transform of a size that's a power of two. The pass that joins transforms of n items into
 // ones of 2n finds its turns at n..2n.
-type Butterflies { turns: List<Complex> }
+type Butterflies { passes: Passes, turns: List<Complex> } where turns.size == 1 << passes
 
-fn Butterflies.new(size: Size) -> Butterflies {
+type Passes = Int where 0 <= it <= 56
+
+fn Butterflies.new(passes: Passes) -> Butterflies {
+  claim result.passes == passes
+
+  size = 1 << passes
   var turns = List.filled(size - size / 2, Complex {}) + roots(size / 2, size)
   for at in reverse 1..size / 2 { turns[at] = turns[2 * at] }
-  Butterflies { turns }
+  Butterflies { passes, turns }
 }
 
 fn Butterflies.apply(self, values: [Complex]) -> List<Complex> {
   require values.size == @turns.size
 
-  bits = values.size.bit_width() - 1
-  var out = List.filled_by(values.size, i => values[Int(u64(i).reverse_bits() >> 1 >> (63 - bits))])
-  for pass in 0..bits { join_halves(edit out, @turns[1 << pass..2 << pass]) }
+  claim result.size == values.size
+
+  var out =
+    List.filled_by(values.size, i => values[Int(u64(i).reverse_bits() >> 1 >> (63 - @passes))])
+  for pass in 0..@passes {
+    prove (1 << @passes) % (2 << pass) == 0 by { cases pass }
+    join_halves(edit out, @turns[1 << pass..2 << pass])
+  }
+
   out
 }
 
 simd fn join_halves(edit values: [Complex], turns: [Complex]) {
+  require turns.size > 0, values.size % (2 * turns.size) == 0
+
   half = turns.size
-  for start in 0..values.size by 2 * half {
-    edit block = values[start..start + 2 * half]
+  for at in 0..values.size / (2 * half) {
+    edit block = values[at * 2 * half..(at + 1) * 2 * half]
     butterflies(edit block[..half], edit block[half..], turns)
   }
 }
@@ -106,12 +145,16 @@ type Chirp {
   // The transform of the chirp's conjugate, divided by its own size.
   filter: List<Complex>,
   butterflies: Butterflies,
-}
+} where chirp.size <= filter.size, filter.size == butterflies.turns.size
 
 fn Chirp.new(size: Size) -> Chirp {
-  padded = 1 << (2 * size - 2).bit_width()
-  butterflies = Butterflies.new(padded)
+  require size > 1
+
+  claim result.chirp.size == size
+
   chirp = List.filled_by(size, j => root(Int(i128(j) * j % (2 * size)), 2 * size))
+  butterflies = Butterflies.new((2 * size - 2).bit_width())
+  padded = butterflies.turns.size
   var filter = List.filled(padded, Complex {})
   for j, turn in chirp {
     filter[j] = turn.conjugate() / F64(padded)
@@ -122,6 +165,10 @@ fn Chirp.new(size: Size) -> Chirp {
 }
 
 fn Chirp.apply(self, values: [Complex]) -> List<Complex> {
+  require values.size == @chirp.size
+
+  claim result.size == values.size
+
   var padded = List.filled_by(values.size, m => values[m] * @chirp[m])
   padded.grow_to(@filter.size, Complex {})
 
@@ -133,6 +180,10 @@ fn Chirp.apply(self, values: [Complex]) -> List<Complex> {
 }
 
 // Returns the first `count` of the `parts` roots of unity.
-fn roots(count: Size, parts: Size) -> List<Complex> { List.filled_by(count, j => root(j, parts)) }
+fn roots(count: Size, parts: Size) -> List<Complex> {
+  claim result.size == count
+
+  List.filled_by(count, j => root(j, parts))
+}
 
 fn root(j: Int, parts: Int) -> Complex { Complex.at_angle(tau * F64(j) / F64(parts)) }
