@@ -13,10 +13,12 @@
 //
 // Term 0 is P(m), the starting term, and the one before it is zero.
 
+part proofs/recurrence
+
 import math { pi }
 import ./latitude { Height, Parallel }
 import ./model { ModelTerms, rescalings, scaled_down, terms_after }
-import ./refusal { Degree }
+import ./refusal { Degree, max_degree }
 import ./scaled { Scaled, band_bits, band_bottom, band_top, scale_bits }
 
 internal type Mantissa = Int where -band_top <= it < band_top
@@ -76,6 +78,7 @@ fn central_binomial(n: Degree) -> F64 {
 internal fn steps_up_to(degree: Degree, order: Degree) -> List<Step> {
   require order <= degree
 
+  claim never panics
   claim result.size == (degree - order) / 2 + 1
 
   // `lower` is slope * e(l)^2 and `upper` is slope * e(l + 1)^2. Both stay near 1, and like the
@@ -84,29 +87,44 @@ internal fn steps_up_to(degree: Degree, order: Degree) -> List<Step> {
   var lower = (i128(4 * order + 10) << 63) / (6 * order + 9)
   first_lower = F64(lower)
   var steps = List<Step>()
-  for k in 0..=(degree - order) / 2 {
+  proof first_step_is_balanced(lower, order)
+  for k in 0..(degree - order) / 2 + 1 {
+    spec at = order + 1 + 2 * k
+
+    invariant is_balanced(lower, upper_for(lower, at, order), at, order)
+
     l = order + 1 + 2 * k
+    proof slope_is_in_range(lower, slope_for(lower, l, order), upper_for(lower, l, order), l, order)
     slope = lower * (4 * l * l - 1) / (l * l - order * order)
     upper = slope * ((l + 1) * (l + 1) - order * order) / (4 * (l + 1) * (l + 1) - 1)
 
     // The slope is rounded up here, so that rounding it below can't carry it out of the band.
     shift = Int((slope + (1 << 32)) >> 63).bit_width()
+    prove 2 <= shift <= 18 and slope + (1 << 32) < one() << shift
     steps.push(Step {
-      slope: round_off(slope, shift + 1),
-      offset: round_off(slope / 2 - lower - upper, shift + 1),
+      slope: round_off(slope, shift),
+      offset: round_off(slope / 2 - lower - upper, shift),
       shift,
       gain: (F64(slope) / first_lower).sqrt(),
       below: (F64(lower) / first_lower).sqrt(),
       above: (F64(upper) / first_lower).sqrt(),
     })
 
+    proof next_step_is_balanced(lower, upper, one() * one() / upper, l, order)
     lower = (1 << 126) / upper
   }
 
   steps
 }
 
-fn round_off(n: i128, bits: Int) -> Int { Int(((n >> (bits - 1)) + 1) >> 1) }
+// Turns a number with 63 bits after the point into one with 62 in all, `shift` of them before it.
+fn round_off(n: i128, shift: Shift) -> Int {
+  proved require n.abs() < one() << shift
+
+  claim (result * (2 << shift) - n).abs() <= 1 << shift
+
+  Int(((n >> shift) + 1) >> 1)
+}
 
 // Returns a * b / 2^62, to within 1.25. It's made of 32-bit products, which vectors have.
 internal inline fn multiply(a: Int, b: Int) -> Int {
