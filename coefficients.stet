@@ -21,6 +21,7 @@ pub fn Coefficients.new() -> Coefficients {
 pub fn Coefficients.set(edit self, degree: Int, order: Int, re: F64, im: F64 = 0.0) fails Refusal {
   spec is_supported = 0 <= order <= degree <= max_degree
 
+  claim never panics
   claim succeeds
     == (is_supported and re.is_finite() and im.is_finite() and (order > 0 or im == 0.0))
   claim if fails { identical(self, old self) }
@@ -46,6 +47,8 @@ pub fn Coefficients.set(edit self, degree: Int, order: Int, re: F64, im: F64 = 0
 
 // Returns a harmonic's coefficient, which is zero unless it has been set.
 pub fn Coefficients.get(self, degree: Int, order: Int) -> Complex {
+  claim never panics
+
   if not (0 <= order <= degree and order < @by_order.size) { return Complex {} }
   @by_order[order].get(degree - order) else Complex {}
 }

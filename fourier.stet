@@ -5,7 +5,7 @@ import ./complex { Complex }
 
 // The tables for rings of one size.
 internal type RingPlan {
-  points: Size where it > 0,
+  internal readonly points: Size where it > 0,
   // A real signal of even size is worked out as a complex one of half the size, with these turns.
   turns: List<Complex>,
   transform: Transform,

@@ -23,6 +23,8 @@ pub const max_degree = refusal.max_degree
 // Returns one harmonic's value at longitude zero. At any other, it's that times e^(i * order *
 // longitude). The order runs from 0 to the degree.
 pub fn harmonic(degree: Int, order: Int, at: Latitude) -> Scaled fails Refusal {
+  claim terminates
+  claim never panics
   claim succeeds == (0 <= order <= degree <= max_degree)
   claim if succeeds and not at.is_south {
     result == model.northern_value(degree, order, at.parallel)
@@ -39,10 +41,17 @@ pub fn harmonic(degree: Int, order: Int, at: Latitude) -> Scaled fails Refusal {
 //
 // It uses every core. Pass many rings at once, since they share most of the work.
 pub fn evaluate(pattern: Coefficients, around: [Ring]) -> List<List<F64>> fails Refusal {
+  claim terminates
+  claim never panics
+
   // Each ring gets the values that it has alone, and a call is refused only if one of them would
   // be.
   claim succeeds == every ring in around { model.is_accepted(pattern, ring) }
   claim if succeeds { rings.are_values_of(result, pattern, around) }
+
+  claim if succeeds {
+    every i, ring in around { result[i].size == ring.points }
+  }
 
   // No value is infinite or NaN.
   claim if succeeds {

@@ -80,18 +80,20 @@ internal fn steps_up_to(degree: Degree, order: Degree) -> List<Step> {
 
   claim never panics
   claim result.size == (degree - order) / 2 + 1
+  claim every step in result { step.is_moderate() }
 
   // `lower` is slope * e(l)^2 and `upper` is slope * e(l + 1)^2. Both stay near 1, and like the
   // slope they have 63 bits after the point. Any first `lower` would do, but with this one the
   // slopes of odd and even steps are nearly equal, so neither wastes bits.
   var lower = (i128(4 * order + 10) << 63) / (6 * order + 9)
-  first_lower = F64(lower)
+  first_lower = nearest_float(lower)
   var steps = List<Step>()
   proof first_step_is_balanced(lower, order)
   for k in 0..(degree - order) / 2 + 1 {
     spec at = order + 1 + 2 * k
 
     invariant is_balanced(lower, upper_for(lower, at, order), at, order)
+    invariant every step in steps { step.is_moderate() }
 
     l = order + 1 + 2 * k
     proof slope_is_in_range(lower, slope_for(lower, l, order), upper_for(lower, l, order), l, order)
@@ -105,9 +107,9 @@ internal fn steps_up_to(degree: Degree, order: Degree) -> List<Step> {
       slope: round_off(slope, shift),
       offset: round_off(slope / 2 - lower - upper, shift),
       shift,
-      gain: (F64(slope) / first_lower).sqrt(),
-      below: (F64(lower) / first_lower).sqrt(),
-      above: (F64(upper) / first_lower).sqrt(),
+      gain: (nearest_float(slope) / first_lower).sqrt(),
+      below: (nearest_float(lower) / first_lower).sqrt(),
+      above: (nearest_float(upper) / first_lower).sqrt(),
     })
 
     proof next_step_is_balanced(lower, upper, one() * one() / upper, l, order)
@@ -115,6 +117,19 @@ internal fn steps_up_to(degree: Degree, order: Degree) -> List<Step> {
   }
 
   steps
+}
+
+spec fn Step.is_moderate(self) -> Bool {
+  0.0 <= @gain <= 1_000.0 and 0.0 <= @below <= 1_000.0 and 0.0 <= @above <= 1_000.0
+}
+
+// This is F64(n), which the prover can't follow for an i128. Only the sum rounds.
+fn nearest_float(n: i128) -> F64 {
+  proved require 1 << 62 <= n < 1 << 81
+
+  claim 4e18 <= result <= 3e24
+
+  F64(Int(n >> 32)) * F64(1 << 32) + F64(Int(n & 0xffff_ffff))
 }
 
 // Turns a number with 63 bits after the point into one with 62 in all, `shift` of them before it.

@@ -23,3 +23,8 @@ test "the terms are rescaled only when they leave the band" {
   // They grew by 1,550 bits.
   expect 192 <= terms.scale - first_scale <= 195
 }
+
+test "a wide constant converts to the nearest float" (high: u32, low: u64) {
+  n = (i128(high % (1 << 17)) << 64) + (low | (1 << 62))
+  expect nearest_float(n) == F64(n)
+}

@@ -27,6 +27,8 @@ internal fn evaluate(
 ) -> List<List<F64>> fails Refusal {
   require batch_size > 0
 
+  claim terminates
+  claim never panics
   claim succeeds == every ring in rings { model.is_accepted(coefficients, ring) }
   claim if succeeds { are_values_of(result, coefficients, rings) }
 
@@ -36,6 +38,7 @@ internal fn evaluate(
 
   // Sorting puts a ring next to its mirror image, and fills each vector with terms that grow alike.
   var indexes = List.filled_by(rings.size, index => index).filter(index => rings[index].points > 0)
+  prove every index in indexes { 0 <= index < rings.size }
   indexes.sort_by_int(index => rings[index].latitude.parallel.height)
   prove every index in indexes { 0 <= index < rings.size and rings[index].points > 0 }
   prove every index, ring in rings { ring.points == 0 or indexes.has(index) }
@@ -68,7 +71,7 @@ spec fn has_done(
 ) -> Bool {
   values.size == rings.size and 0 <= count <= indexes.size and every index, ring in rings {
     if ring.points == 0 or indexes[..count].has(index) {
-      identical(values[index], model.ring_values(coefficients, ring))
+      is_ring_of(values[index], coefficients, ring)
     }
   }
 }
@@ -79,8 +82,11 @@ internal spec fn are_values_of(
   coefficients: Coefficients,
   rings: [Ring],
 ) -> Bool {
-  values.size == rings.size
-    and every i, ring in rings { identical(values[i], model.ring_values(coefficients, ring)) }
+  values.size == rings.size and every i, ring in rings { is_ring_of(values[i], coefficients, ring) }
+}
+
+spec fn is_ring_of(values: [F64], coefficients: Coefficients, ring: Ring) -> Bool {
+  values.size == ring.points and identical(values, model.ring_values(coefficients, ring))
 }
 
 // A ring, and where its parallel is among those of its batch.
@@ -146,25 +152,21 @@ fn evaluate_job(sums: [List<Parts>], job: [Placed], coefficients: Coefficients) 
   }
 
   claim result.size == job.size
-  claim every i, placed in job {
-    identical(result[i], model.ring_values(coefficients, placed.ring))
-  }
+  claim every i, placed in job { is_ring_of(result[i], coefficients, placed.ring) }
 
-  var values = List<List<F64>>(), points = job[0].ring.points
-  var plan = RingPlan.new(points)
+  var values = List<List<F64>>(), plan = RingPlan.new(job[0].ring.points)
   for at, placed in job {
-    invariant model.plan_for(points) is some(fresh) and identical(plan, fresh)
+    invariant model.plan_for(plan.points) is some(fresh) and identical(plan, fresh)
     invariant values.size == at
-    invariant every i in 0..at {
-      identical(values[i], model.ring_values(coefficients, job[i].ring))
+    invariant every i in 0..at { is_ring_of(values[i], coefficients, job[i].ring) }
+
+    if plan.points != placed.ring.points { plan = RingPlan.new(placed.ring.points) }
+    ring_values = plan.values(waves_around(sums, placed, coefficients))
+    prove is_ring_of(ring_values, coefficients, placed.ring) by {
+      unfold model.ring_values(coefficients, placed.ring)
     }
 
-    if placed.ring.points != points {
-      points = placed.ring.points
-      plan = RingPlan.new(points)
-    }
-
-    values.push(plan.values(waves_around(sums, placed, coefficients)))
+    values.push(ring_values)
   }
 
   values

@@ -15,12 +15,17 @@ pub type Scaled { pub readonly mantissa: Int, pub readonly scale: Int }
   where -band_top < mantissa < band_top,
     if mantissa == 0 { scale == 0 } else { mantissa.abs() >= band_bottom }
 
+// True if a scale counter is far from overflowing.
+spec fn has_room(scale: Int) -> Bool { scale.abs() <= 1 << 60 }
+
 internal const zero = Scaled { mantissa: 0, scale: 0 }
 
 // Returns exactly mantissa * 256^scale, for a mantissa that may be below the band.
 internal fn Scaled.from_parts(mantissa: Int, scale: Int) -> Scaled {
   require -band_top < mantissa < band_top
+  proved require has_room(scale)
 
+  claim never panics
   claim (result.mantissa == 0) == (mantissa == 0)
   claim result.scale.abs() <= scale.abs() + 7
 
@@ -32,10 +37,20 @@ internal fn Scaled.from_parts(mantissa: Int, scale: Int) -> Scaled {
 // Returns exactly x * 256^scale.
 internal fn Scaled.from_float(x: F64, scale: Int = 0) -> Scaled {
   require x.is_finite()
+  proved require scale.abs() <= 1 << 40
 
-  steps = (x.frexp().1 - band_bits).ceil_div(scale_bits)
-  mantissa = x.ldexp(-steps * scale_bits).to_int() else panic("the mantissa is inside the band")
-  Scaled.from_parts(mantissa, scale + steps)
+  claim never panics
+  claim result.scale.abs() <= scale.abs() + 150
+
+  // The magnitude is digits * 2^exponent. A subnormal float has no hidden bit.
+  field = Int((x.bits() >> 52) & 0x7ff)
+  digits = Int(x.bits() & ((1 << 52) - 1)) + if field == 0 { 0 } else { 1 << 52 }
+  exponent = max(field, 1) - 1_075
+  magnitude = digits << exponent.floor_mod(scale_bits)
+  Scaled.from_parts(
+    if x < 0.0 { -magnitude } else { magnitude },
+    scale + exponent.floor_div(scale_bits),
+  )
 }
 
 pub fn Scaled.is_zero(self) -> Bool { @mantissa == 0 }
@@ -44,6 +59,9 @@ pub fn Scaled.negated(self) -> Scaled { Scaled { mantissa: -@mantissa, scale: @s
 
 // Rounds toward zero, so that negating a factor negates the product exactly.
 internal fn Scaled.times(self, other: Scaled) -> Scaled {
+  proved require has_room(@scale) and has_room(other.scale)
+
+  claim never panics
   claim (result.mantissa == 0) == (@mantissa == 0 or other.mantissa == 0)
   claim result.scale.abs() <= @scale.abs() + other.scale.abs() + 8
 
@@ -62,6 +80,8 @@ internal fn Scaled.times(self, other: Scaled) -> Scaled {
 // Returns self * base^exponent, by repeated squaring.
 internal fn Scaled.times_power(self, base: Scaled, exponent: Size) -> Scaled {
   spec is_exactly_zero = @mantissa == 0 or (base.mantissa == 0 and exponent > 0)
+
+  proved require @scale.abs() + exponent * (base.scale.abs() + 8) <= 1 << 60
 
   claim (result.mantissa == 0) == is_exactly_zero
 
