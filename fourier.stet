@@ -1,5 +1,7 @@
 // Turns a ring's waves into its values, by fast Fourier transforms of any size.
 
+part proofs/fourier
+
 import math { tau }
 import ./complex { Complex }
 
@@ -34,11 +36,19 @@ internal fn RingPlan.new(points: Size) -> RingPlan {
 internal fn RingPlan.values(self, waves: [Complex]) -> List<F64> {
   claim never panics
   claim result.size == @points
+  claim identical(result, @modeled(waves))
 
   // The points can't tell a wave from those a whole number of cycles faster, so those are added up.
   var folded = List.filled(@points, Complex {})
-  for cycle in waves.chunks(@points) {
-    for m, wave in cycle { folded[m] += wave }
+  for cycle in 0..waves.size.ceil_div(@points) {
+    invariant identical(folded, folded_waves(min(cycle * @points, waves.size), waves, @points))
+
+    for m, wave in waves.chunk_up_to(cycle, @points) {
+      invariant identical(folded, folded_waves(cycle * @points + m, waves, @points))
+
+      prove (cycle * @points + m) % @points == m
+      folded[m] += wave
+    }
   }
 
   if @points % 2 == 1 { return @transform.apply(folded).map(value => value.re) }
@@ -81,6 +91,7 @@ fn Transform.apply(self, take values: List<Complex>) -> List<Complex> {
   require values.size == @size()
 
   claim result.size == values.size
+  claim identical(result, @modeled(values))
 
   match self {
     :power_of_two(butterflies) => butterflies.apply(values)
@@ -107,10 +118,12 @@ fn Butterflies.apply(self, values: [Complex]) -> List<Complex> {
   require values.size == @turns.size
 
   claim result.size == values.size
+  claim identical(result, @modeled(values))
 
-  var out =
-    List.filled_by(values.size, i => values[Int(u64(i).reverse_bits() >> 1 >> (63 - @passes))])
+  var out = List.filled_by(values.size, i => values[@bit_reversed(i)])
   for pass in 0..@passes {
+    invariant identical(out, @after_passes(pass, values))
+
     prove (1 << @passes) % (2 << pass) == 0 by { cases pass }
     join_halves(edit out, @turns[1 << pass..2 << pass])
   }
@@ -118,11 +131,27 @@ fn Butterflies.apply(self, values: [Complex]) -> List<Complex> {
   out
 }
 
+inline fn Butterflies.bit_reversed(self, index: Size) -> Int {
+  claim 0 <= result < @turns.size
+
+  Int(u64(index).reverse_bits() >> 1 >> (63 - @passes))
+}
+
 simd fn join_halves(edit values: [Complex], turns: [Complex]) {
   require turns.size > 0, values.size % (2 * turns.size) == 0
 
+  claim every i in 0..values.size { identical(values[i], joined_at(i, old values, turns)) }
+
   half = turns.size
   for at in 0..values.size / (2 * half) {
+    invariant every i in 0..values.size {
+      identical(
+        values[i],
+        if i < at * 2 * half { joined_at(i, old values, turns) } else { (old values)[i] },
+      )
+    }
+
+    prove every i in at * 2 * half..(at + 1) * 2 * half { i % (2 * half) == i - at * 2 * half }
     edit block = values[at * 2 * half..(at + 1) * 2 * half]
     butterflies(edit block[..half], edit block[half..], turns)
   }
@@ -130,6 +159,11 @@ simd fn join_halves(edit values: [Complex], turns: [Complex]) {
 
 inline fn butterflies(edit low: [Complex], edit high: [Complex], turns: [Complex]) {
   require low.size == turns.size, high.size == turns.size
+
+  claim every i, turn in turns {
+    identical(low[i], (old low)[i] + (old high)[i] * turn)
+      and identical(high[i], (old low)[i] - (old high)[i] * turn)
+  }
 
   for i, turn in turns {
     turned = high[i] * turn
@@ -168,13 +202,16 @@ fn Chirp.apply(self, values: [Complex]) -> List<Complex> {
   require values.size == @chirp.size
 
   claim result.size == values.size
+  claim identical(result, @modeled(values))
 
   var padded = List.filled_by(values.size, m => values[m] * @chirp[m])
   padded.grow_to(@filter.size, Complex {})
+  prove identical(padded, @padded(values))
 
   // The inverse of a transform is the same transform, between two conjugations.
   var spectrum = @butterflies.apply(padded)
   for k, edit item in spectrum { item = (item * @filter[k]).conjugate() }
+  prove identical(spectrum, @filtered(@butterflies.modeled(@padded(values))))
   convolved = @butterflies.apply(spectrum)
   List.filled_by(values.size, j => convolved[j].conjugate() * @chirp[j])
 }

@@ -153,7 +153,7 @@ internal spec fn ring_values(pattern: Coefficients, ring: Ring) -> List<F64> {
   opaque
 
   plan = plan_for(ring.points) else return []
-  plan.values(waves(pattern, ring))
+  plan.modeled(waves(pattern, ring))
 }
 
 // A ring with no points has no plan. To a proof, nor does one that's too large for memory.
