@@ -1,3 +1,5 @@
+part proofs/complex
+
 pub data Complex { re: F64 = 0.0, im: F64 = 0.0 }
 
 pub Complex is vector

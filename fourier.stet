@@ -3,7 +3,10 @@
 part proofs/fourier
 
 import math { tau }
-import ./complex { Complex }
+import ./complex {
+  Complex, agree, all_agree, conjugates_agree, multiples_agree, products_agree, sums_agree,
+  sums_keep,
+}
 
 // The tables for rings of one size.
 internal type RingPlan {
