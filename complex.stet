@@ -12,7 +12,14 @@ pub fn Complex.is_finite(self) -> Bool { @re.is_finite() and @im.is_finite() }
 
 // Returns this number times 2^n.
 internal fn Complex.ldexp(self, n: Int) -> Complex {
-  Complex { re: @re.ldexp(n), im: @im.ldexp(n) }
+  claim if @vanishes() { result.vanishes() }
+
+  Complex { re: ldexp(@re, n), im: ldexp(@im, n) }
+}
+
+// F64.ldexp leaves a zero or a NaN as it is too, but the prover can't see that.
+fn ldexp(x: F64, n: Int) -> F64 {
+  if x == 0.0 or x.is_nan() { x } else { x.ldexp(n) }
 }
 
 pub fn Complex.conjugate(self) -> Complex { Complex { re: @re, im: -@im } }

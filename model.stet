@@ -1,8 +1,10 @@
 // What the package works out, for claims to compare the code with. It takes one latitude at a time,
 // with no vectors, threads or batches, and none of it is compiled.
 
+part proofs/model
+
 import ./coefficients { Coefficients }
-import ./complex { Complex }
+import ./complex { Complex, agree, multiples_agree, products_agree, sums_agree, sums_keep }
 import ./fourier { RingPlan }
 import ./latitude { Height, Parallel }
 import ./order_sums { Parts, ScaledParts }
@@ -175,15 +177,35 @@ internal spec fn wave(pattern: Coefficients, order: Int, ring: Ring) -> Complex 
   column = pattern.by_order[order]
   if column.size == 0 { return Complex {} }
 
-  Parts { even, odd } = order_sum(order, column, ring.latitude.parallel)
-  sum = if ring.latitude.is_south { even - odd } else { even + odd }
+  sum = in_hemisphere(order_sum(order, column, ring.latitude.parallel), ring.latitude.is_south)
   longitude = within_one_turn(ring.first_longitude_radians)
   if order == 0 { return sum }
   if longitude == 0.0 { sum * 2.0 } else { sum * 2.0 * Complex.at_angle(F64(order) * longitude) }
+}
+
+spec fn in_hemisphere(parts: Parts, is_south: Bool) -> Complex {
+  if is_south { parts.even - parts.odd } else { parts.even + parts.odd }
 }
 
 // True if `evaluate` has no reason to refuse this ring.
 internal spec fn is_accepted(pattern: Coefficients, ring: Ring) -> Bool {
   ring.first_longitude_radians.is_finite()
     and every value in ring_values(pattern, ring) { value.is_finite() }
+}
+
+// True if degree + order is odd for all of a pattern's harmonics, or if it's even for all of them.
+internal spec fn has_parity(pattern: Coefficients, is_odd: Bool) -> Bool {
+  every degree: Degree {
+    every order: Degree { fits_parity(pattern, degree, order, is_odd) }
+  }
+}
+
+spec fn fits_parity(pattern: Coefficients, degree: Degree, order: Degree, is_odd: Bool) -> Bool {
+  opaque
+
+  ((degree + order) % 2 == 1) == is_odd or pattern.get(degree, order) == Complex {}
+}
+
+internal spec fn is_mirror_image(here: Ring, there: Ring) -> Bool {
+  identical(there, Ring { ..here, latitude: here.latitude.mirrored() })
 }

@@ -1,7 +1,9 @@
 // Laws about the public calls. This file is only here for its proofs, and users can't import it.
 
 import math { pi }
+import ./complex { sums_round_symmetrically }
 import ./harmonics { Coefficients, Latitude, Ring, evaluate, harmonic }
+import ./model { has_parity, is_mirror_image }
 
 pub fn mirrored_latitudes_agree(degree: Int, order: Int, at: Latitude) -> Bool {
   require 0 <= order <= degree <= 100_000
@@ -73,4 +75,35 @@ pub fn reordered_rings_are_accepted(pattern: Coefficients, rings: [Ring], picks:
 
   _ = evaluate(pattern, rings) catch _ { return true }
   evaluate(pattern, picks.map(pick => rings[pick])).size == picks.size
+}
+
+// Mirrored rings are exactly equal if degree + order is even throughout the pattern, and exactly
+// opposite if it's odd. They may be in one call or in two.
+pub proof fn mirrored_rings_agree(
+  pattern: Coefficients,
+  is_odd: Bool,
+  first: [Ring],
+  second: [Ring],
+  i: Size,
+  j: Size,
+) {
+  require i < first.size, j < second.size, is_mirror_image(first[i], second[j])
+  require has_parity(pattern, is_odd), not is_odd or sums_round_symmetrically()
+
+  claim if evaluate(pattern, first) returns these and evaluate(pattern, second) returns those {
+    those[j].size == these[i].size and every point, value in these[i] {
+      those[j][point] == if is_odd { -value } else { value }
+    }
+  }
+
+  model.mirrored_values_agree(pattern, first[i], second[j], is_odd)
+}
+
+// So the law above covers every pattern of one harmonic.
+pub fn pattern_of_one_harmonic(degree: Int, order: Int, re: F64, im: F64) -> Coefficients {
+  claim if succeeds { has_parity(result, (degree + order) % 2 == 1) }
+
+  var pattern = Coefficients.new()
+  pattern.set(degree, order, re, im)
+  pattern
 }

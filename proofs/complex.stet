@@ -12,6 +12,9 @@ internal spec fn Complex.agrees_with(self, other: Complex, is_opposite: Bool) ->
   agree(@re, other.re, is_opposite) and agree(@im, other.im, is_opposite)
 }
 
+// True if a number is its own opposite, so each of its parts is a zero or a NaN.
+internal spec fn Complex.vanishes(self) -> Bool { @agrees_with(self, true) }
+
 internal spec fn all_agree(a: [Complex], b: [Complex], is_opposite: Bool) -> Bool {
   a.size == b.size and every i in 0..a.size { a[i].agrees_with(b[i], is_opposite) }
 }
