@@ -90,3 +90,33 @@ test "a sine keeps its digits at any distance from the equator" {
     )
   }
 }
+
+// A float's bits are in its order, so this favors no size of angle over another.
+test "any float gives a latitude, or is refused" (bits: u64, sign: Bool) {
+  angle = F64.from_bits(bits % F64(100).bits()) * if sign { 1.0 } else { -1.0 }
+  expect (Latitude.from_degrees(angle) succeeds) == (angle.abs() <= 90.0)
+  expect (Latitude.from_radians(angle) succeeds) == (angle.abs() <= pi / 2.0)
+}
+
+test "the floats beside each change of formula give latitudes" {
+  (middle, is_degrees) = each((1e-100, true), (45.0, true), (pi / 4.0, false))
+  for offset in 0..200 {
+    angle = -F64.from_bits(middle.bits() - 100 + u64(offset))
+    at = if is_degrees { Latitude.from_degrees(angle) } else { Latitude.from_radians(angle) }
+    expect has_exact_height(at.parallel)
+  }
+}
+
+// True if the height comes from the smaller of the sine and the cosine, whose square keeps 54 bits.
+fn has_exact_height(parallel: Parallel) -> Bool {
+  is_low = parallel.sine.to_float() < parallel.cosine.to_float()
+  smaller = if is_low { parallel.sine } else { parallel.cosine }
+  square = (i128(smaller.mantissa) * smaller.mantissa) >> (-62 - 16 * smaller.scale).clamp(0, 127)
+  distance = (1 << 61) + if is_low { parallel.height } else { -parallel.height }
+  (square - distance).abs() <= 1 + (square >> 53)
+}
+
+test "the height keeps all its bits near the equator and the poles" {
+  distance = each(1.0, 1.3, 1.9).ldexp(each(-40..=4))
+  expect has_exact_height(Latitude.from_degrees(each(distance, 90.0 - distance)).parallel)
+}

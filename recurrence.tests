@@ -28,3 +28,12 @@ test "a wide constant converts to the nearest float" (high: u32, low: u64) {
   n = (i128(high % (1 << 17)) << 64) + (low | (1 << 62))
   expect nearest_float(n) == F64(n)
 }
+
+// With the first one, these ratios fix them all.
+test "every order's value at the equator follows from the one before" {
+  expect (equator_value(0).to_float() * (4.0 * pi).sqrt() - 1.0).abs() < 3e-16
+  for order in 1..=100_000 {
+    ratio = equator_value(order).to_float() / equator_value(order - 1).to_float()
+    expect (ratio + (F64(2 * order + 1) / F64(2 * order)).sqrt()).abs() < 1.5e-15
+  }
+}

@@ -108,6 +108,30 @@ test "a large coefficient brings out a harmonic that's below every float" {
   expect (value.log10() - F64(2e250).log10() - expected).abs() < 1e-12
 }
 
+test "a tiny harmonic of either parity keeps its digits on a ring" {
+  (degree, order, degrees) = each(
+    (2_940, 2_940, 50.0),
+    (2_941, 2_940, -50.0),
+    (1_200, 1_130, 73.0),
+    (1_201, 1_130, 73.0),
+    (37, 36, 89.99999999999999),
+    (1, 0, 5e-324),
+    (301, 100, -1e-310),
+  )
+  expected = harmonic(degree, order, Latitude.from_degrees(degrees))
+  expect -570.0 < expected.log10() < -300.0
+
+  // The coefficient is 256^112, or 5e269. An order above 0 counts twice.
+  coefficient = F64(1).ldexp(if order == 0 { 896 } else { 895 })
+  value = evaluate(only(degree, order, coefficient), [ring_at(degrees, 1)])[0][0]
+  expect (value / F64(expected.mantissa).ldexp(8 * (expected.scale + 112)) - 1.0).abs() < 1e-14
+}
+
+test "a harmonic that's too small for any coefficient is zero on a ring" {
+  coefficients = only(each(9_000, 9_001), 9_000, 1e270)
+  expect evaluate(coefficients, [ring_at(each(50.0, -89.0, 90.0), 2)]) == [[0.0, 0.0]]
+}
+
 test "a low degree isn't lost while its order's terms go on growing" {
   var coefficients = only(400, 400, 0.5)
   coefficients.set(3_000, 400, 0.0)
@@ -238,4 +262,11 @@ test "the highest order is accurate at a large first longitude" {
   waves[100_000] = Complex { re: harmonic(100_000, 100_000, Latitude.from_degrees(0.0)).to_float() }
   values = evaluate(only(100_000, 100_000, 1.0), [ring_at(0.0, 7, longitude)])[0]
   expect matches_waves(values, waves, longitude, 1e-9)
+}
+
+test "large coefficients are accepted at the highest degree" {
+  var coefficients = Coefficients.new()
+  order = each(0, 50_000, 99_999)
+  for degree in order..=100_000 { coefficients.set(degree, order, 1e270) }
+  expect evaluate(coefficients, [0.0, 0.2, 59.0, 90.0].map(angle => ring_at(angle, 3))) succeeds
 }
