@@ -24,6 +24,7 @@ pub fn Coefficients.set(edit self, degree: Int, order: Int, re: F64, im: F64 = 0
   claim never panics
   claim succeeds
     == (is_supported and re.is_finite() and im.is_finite() and (order > 0 or im == 0.0))
+  claim if degree > 100_000 { fails :degree_too_high(_) }
   claim if fails { identical(self, old self) }
   claim if succeeds { identical(@get(degree, order), Complex { re, im }) }
 

@@ -26,6 +26,7 @@ pub fn harmonic(degree: Int, order: Int, at: Latitude) -> Scaled fails Refusal {
   claim terminates
   claim never panics
   claim succeeds == (0 <= order <= degree <= max_degree)
+  claim if degree > 100_000 { fails :degree_too_high(_) }
   claim if succeeds and not at.is_south {
     result == model.northern_value(degree, order, at.parallel)
   }
@@ -48,6 +49,7 @@ pub fn evaluate(pattern: Coefficients, around: [Ring]) -> List<List<F64>> fails 
   // be.
   claim succeeds == every ring in around { model.is_accepted(pattern, ring) }
   claim if succeeds { rings.are_values_of(result, pattern, around) }
+  claim if fails reason { rings.is_reason(reason, around) }
 
   claim if succeeds {
     every i, ring in around { result[i].size == ring.points }

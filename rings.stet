@@ -31,6 +31,7 @@ internal fn evaluate(
   claim never panics
   claim succeeds == every ring in rings { model.is_accepted(coefficients, ring) }
   claim if succeeds { are_values_of(result, coefficients, rings) }
+  claim if fails reason { is_reason(reason, rings) }
 
   if rings.find_where(ring => not ring.first_longitude_radians.is_finite()) is some(index) {
     fail :longitude_not_finite(index)
@@ -59,6 +60,16 @@ internal fn evaluate(
 
   if not values.all(ring => ring.all(value => value.is_finite())) { fail :overflow }
   values
+}
+
+// True if a refusal names a ring whose longitude isn't finite, or is an overflow if there's none.
+internal spec fn is_reason(reason: Refusal, rings: [Ring]) -> Bool {
+  match reason {
+    :longitude_not_finite(i) =>
+      0 <= i < rings.size and not rings[i].first_longitude_radians.is_finite()
+    :overflow => every ring in rings { ring.first_longitude_radians.is_finite() }
+    else => false
+  }
 }
 
 // True if the first `count` of the indexes have their values, and so do the rings with no points.
