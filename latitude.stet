@@ -12,6 +12,10 @@ internal type Height = Int where -(1 << 61) <= it <= 1 << 61
 // A sine or a cosine. The smallest is 9e-326, the sine of the smallest float of degrees.
 type Ratio = Scaled where it.mantissa >= 0 and -150 <= it.scale <= 0
 
+const radians_per_degree = Scaled.from_float(pi / 180.0)
+
+fn ratio(x: F64) -> Ratio { Scaled.from_float(x) }
+
 // A distance from the equator, in either hemisphere.
 internal data Parallel { sine: Ratio, cosine: Ratio, height: Height }
 
@@ -31,14 +35,14 @@ pub fn Latitude.from_degrees(degrees: F64) -> Latitude fails Refusal {
 
   // A tiny angle is its own sine, and could underflow if it were converted as a float.
   sine = if angle < 1e-100 {
-    Scaled.from_float(angle).times(Scaled.from_float(pi / 180.0))
+    Scaled.from_float(angle).times(radians_per_degree)
   } else {
-    Scaled.from_float(angle.to_radians().sin())
+    ratio(angle.to_radians().sin())
   }
 
   // Near a pole this subtraction is exact, so a small cosine keeps all of its digits.
   cosine = if angle > 45.0 { (90.0 - angle).to_radians().sin() } else { angle.to_radians().cos() }
-  parallel = Parallel.new(sine, Scaled.from_float(cosine), angle == 90.0)
+  parallel = Parallel.new(sine, ratio(cosine), angle == 90.0)
   Latitude { parallel, is_south: degrees < 0.0 }
 }
 
@@ -51,7 +55,7 @@ pub fn Latitude.from_radians(radians: F64) -> Latitude fails Refusal {
   angle = radians.abs()
   if not (angle <= pi / 2.0) { fail :bad_latitude }
 
-  parallel = Parallel.new(Scaled.from_float(angle.sin()), Scaled.from_float(angle.cos()), false)
+  parallel = Parallel.new(ratio(angle.sin()), ratio(angle.cos()), false)
   Latitude { parallel, is_south: radians < 0.0 }
 }
 

@@ -35,10 +35,13 @@ internal spec fn terms_after(
 }
 
 internal spec fn ModelTerms.stepped(self, step: Step, height: Height) -> ModelTerms {
-  // The scale never moves unless the new term would leave the band, and a term that has been
-  // rescaled is still far from zero.
-  claim @scale <= result.scale <= @scale + 3
+  spec unscaled = step.next_term(height, @previous, @current) * (1 << step.shift)
+
+  // The scale moves only if the new term would leave the band, and that term is then still far from
+  // zero.
+  claim (result.scale == @scale) == is_within(unscaled, band_top)
   claim result.scale == @scale or result.current.abs() >= band_bottom
+  claim @scale <= result.scale <= @scale + 3
 
   next = step.next_term(height, @previous, @current)
   moves = rescalings(next, band_top >> step.shift)

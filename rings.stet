@@ -101,7 +101,7 @@ spec fn is_ring_of(values: [F64], coefficients: Coefficients, ring: Ring) -> Boo
 }
 
 // A ring, and where its parallel is among those of its batch.
-data Placed { ring: Ring, slot: Size }
+data Placed { ring: Ring where it.points > 0, slot: Size }
 
 fn evaluate_batch(coefficients: Coefficients, rings: [Ring]) -> List<List<F64>> {
   proved require every ring in rings { ring.points > 0 }
@@ -125,9 +125,7 @@ fn evaluate_batch(coefficients: Coefficients, rings: [Ring]) -> List<List<F64>> 
     order_sums.sum_order(order, columns[order], parallels)
   })
 
-  prove every each in placed {
-    each.ring.points > 0 and has_sums_for(each, sums, coefficients)
-  }
+  prove every each in placed { has_sums_for(each, sums, coefficients) }
 
   jobs = threads.filled_by(placed.size.ceil_div(rings_per_job), job => {
     evaluate_job(sums, placed.chunk_up_to(job, rings_per_job), coefficients)
@@ -158,9 +156,7 @@ spec fn has_sums_for(placed: Placed, sums: [List<Parts>], coefficients: Coeffici
 
 fn evaluate_job(sums: [List<Parts>], job: [Placed], coefficients: Coefficients) -> List<List<F64>> {
   proved require job.size > 0
-  proved require every placed in job {
-    placed.ring.points > 0 and has_sums_for(placed, sums, coefficients)
-  }
+  proved require every placed in job { has_sums_for(placed, sums, coefficients) }
 
   claim result.size == job.size
   claim every i, placed in job { is_ring_of(result[i], coefficients, placed.ring) }
@@ -190,7 +186,7 @@ fn waves_around(sums: [List<Parts>], placed: Placed, coefficients: Coefficients)
   claim identical(result, model.waves(coefficients, placed.ring))
 
   longitude = within_one_turn(placed.ring.first_longitude_radians)
-  List.filled_by(sums.size, order => {
+  List.filled_by(coefficients.by_order.size, order => {
     if coefficients.by_order[order].is_empty() { return Complex {} }
 
     Parts { even, odd } = sums[order][placed.slot]

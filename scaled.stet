@@ -46,7 +46,7 @@ internal fn Scaled.from_float(x: F64, scale: Int = 0) -> Scaled {
   field = Int((x.bits() >> 52) & 0x7ff)
   digits = Int(x.bits() & ((1 << 52) - 1)) + if field == 0 { 0 } else { 1 << 52 }
   exponent = max(field, 1) - 1_075
-  magnitude = digits << exponent.floor_mod(scale_bits)
+  magnitude = digits << (exponent & (scale_bits - 1))
   Scaled.from_parts(
     if x < 0.0 { -magnitude } else { magnitude },
     scale + exponent.floor_div(scale_bits),
