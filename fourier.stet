@@ -127,7 +127,7 @@ fn Butterflies.apply(self, values: [Complex]) -> List<Complex> {
   for pass in 0..@passes {
     invariant identical(out, @after_passes(pass, values))
 
-    prove (1 << @passes) % (2 << pass) == 0 by { cases pass }
+    prove (1 << @passes) % (2 << pass) == 0
     join_halves(edit out, @turns[1 << pass..2 << pass])
   }
 
@@ -154,7 +154,6 @@ simd fn join_halves(edit values: [Complex], turns: [Complex]) {
       )
     }
 
-    prove every i in at * 2 * half..(at + 1) * 2 * half { i % (2 * half) == i - at * 2 * half }
     edit block = values[at * 2 * half..(at + 1) * 2 * half]
     butterflies(edit block[..half], edit block[half..], turns)
   }

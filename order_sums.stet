@@ -210,11 +210,6 @@ inline fn Rows.rescale(edit self, edit next: [Int; lanes], limit: Int) {
   }
 
   for lane in 0..lanes {
-    invariant every i in 0..lanes {
-      moves = Int(i < lane and not is_within((old next)[i], limit))
-      next[i] == scaled_down((old next)[i], moves) and @has_moved(old self, i, moves)
-    }
-
     has_left = u64.wrap(next[lane] +% limit) >= u64.wrap(2 *% limit)
     next[lane] = if has_left { next[lane] >> scale_bits } else { next[lane] }
     @current[lane] = if has_left { @current[lane] >> scale_bits } else { @current[lane] }
@@ -242,11 +237,7 @@ inline fn are_within(terms: [Int; lanes], limit: Int) -> Bool {
   claim result == every i in 0..lanes { is_within(terms[i], limit) }
 
   var bits: u64 = 0
-  for lane in 0..lanes {
-    invariant (bits < 2 * limit) == every i in 0..lane { is_within(terms[i], limit) }
-
-    bits |= u64.wrap(terms[lane] +% limit)
-  }
+  for lane in 0..lanes { bits |= u64.wrap(terms[lane] +% limit) }
 
   bits < u64.wrap(2 *% limit)
 }

@@ -125,8 +125,6 @@ fn evaluate_batch(coefficients: Coefficients, rings: [Ring]) -> List<List<F64>> 
     order_sums.sum_order(order, columns[order], parallels)
   })
 
-  prove every each in placed { has_sums_for(each, sums, coefficients) }
-
   jobs = threads.filled_by(placed.size.ceil_div(rings_per_job), job => {
     evaluate_job(sums, placed.chunk_up_to(job, rings_per_job), coefficients)
   })
@@ -164,6 +162,8 @@ fn evaluate_job(sums: [List<Parts>], job: [Placed], coefficients: Coefficients) 
   var values = List<List<F64>>(), plan = RingPlan.new(job[0].ring.points)
   for at, placed in job {
     invariant model.plan_for(plan.points) is some(fresh) and identical(plan, fresh)
+
+    // So a ring gets the same values whether its plan is new or left from the ring before.
     invariant values.size == at
     invariant every i in 0..at { is_ring_of(values[i], coefficients, job[i].ring) }
 

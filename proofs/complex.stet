@@ -39,10 +39,8 @@ proof fn floats_add(a: F64, b: F64, c: F64, d: F64, is_opposite: Bool) {
 
   claim agree(a + c, b + d, is_opposite)
 
-  if is_opposite {
-    unfold sums_round_symmetrically()
-    prove agree(a + c, -a + -c, true)
-  }
+  // This is the only step that needs the supposition.
+  prove if is_opposite { agree(a + c, -a + -c, true) }
 }
 
 proof fn floats_subtract(a: F64, b: F64, c: F64, d: F64, is_opposite: Bool) {
@@ -67,8 +65,10 @@ internal proof fn sums_agree(a: Complex, b: Complex, c: Complex, d: Complex, is_
   claim (a - c).agrees_with(b - d, is_opposite)
 
   floats_add(a.re, b.re, c.re, d.re, is_opposite)
-  floats_add(a.im, b.im, c.im, d.im, is_opposite)
   floats_subtract(a.re, b.re, c.re, d.re, is_opposite)
+
+  // The imaginary parts go the same way.
+  floats_add(a.im, b.im, c.im, d.im, is_opposite)
   floats_subtract(a.im, b.im, c.im, d.im, is_opposite)
 }
 
@@ -77,6 +77,7 @@ internal proof fn multiples_agree(a: Complex, b: Complex, factor: F64, is_opposi
 
   claim (a * factor).agrees_with(b * factor, is_opposite)
 
+  // The real and imaginary parts are multiplied separately.
   floats_multiply(a.re, b.re, factor, is_opposite)
   floats_multiply(a.im, b.im, factor, is_opposite)
 }
@@ -86,6 +87,7 @@ internal proof fn products_agree(a: Complex, b: Complex, factor: Complex, is_opp
 
   claim (a * factor).agrees_with(b * factor, is_opposite)
 
+  // These are the four products that make up a complex one.
   multiples_agree(a, b, factor.re, is_opposite)
   multiples_agree(a, b, factor.im, is_opposite)
   floats_subtract(

@@ -123,6 +123,7 @@ internal proof fn values_agree(plan: RingPlan, a: [Complex], b: [Complex], is_op
   (folded_a, folded_b) =
     (folded_waves(a.size, a, plan.points), folded_waves(b.size, b, plan.points))
   if plan.points % 2 == 1 {
+    // A ring of odd size is transformed as it is.
     transforms_agree(plan.transform, folded_a, folded_b, is_opposite)
   } else {
     prove every m in 0..plan.points / 2 {
@@ -161,6 +162,8 @@ proof fn packings_agree(m: Int, a: [Complex], b: [Complex], turn: Complex, is_op
   claim packed_at(m, a, turn).agrees_with(packed_at(m, b, turn), is_opposite)
 
   (half, across) = (a.size / 2, if m == 0 { 0 } else { a.size - m })
+
+  // These steps follow the formula in `packed_at`, an operation at a time.
   means_agree(a[m], b[m], a[across], b[across], is_opposite)
   means_agree(a[half + m], b[half + m], a[half - m], b[half - m], is_opposite)
   (low_a, high_a) = (mean(a[m], a[across]), mean(a[half + m], a[half - m]))
@@ -177,7 +180,6 @@ proof fn means_agree(a: Complex, b: Complex, c: Complex, d: Complex, is_opposite
 
   claim mean(a, c).agrees_with(mean(b, d), is_opposite)
 
-  conjugates_agree(c, d, is_opposite)
   sums_agree(a, b, c.conjugate(), d.conjugate(), is_opposite)
   multiples_agree(a + c.conjugate(), b + d.conjugate(), 0.5, is_opposite)
 }
@@ -261,7 +263,6 @@ proof fn chirps_agree(chirp: Chirp, a: [Complex], b: [Complex], is_opposite: Boo
   prove every j, turn in chirp.chirp {
     chirp.modeled(a)[j].agrees_with(chirp.modeled(b)[j], is_opposite)
   } by {
-    conjugates_agree(convolved_a[j], convolved_b[j], is_opposite)
     products_agree(convolved_a[j].conjugate(), convolved_b[j].conjugate(), turn, is_opposite)
   }
 }

@@ -16,8 +16,6 @@ internal proof fn mirrored_values_agree(
 
   claim these.size == those.size and every j in 0..these.size { agree(these[j], those[j], is_odd) }
 
-  unfold ring_values(pattern, here)
-  unfold ring_values(pattern, there)
   prove every order in 0..pattern.by_order.size {
     wave(pattern, order, here).agrees_with(wave(pattern, order, there), is_odd)
   } by {
@@ -38,7 +36,6 @@ proof fn waves_agree(pattern: Coefficients, order: Int, here: Ring, there: Ring,
   column = pattern.by_order[order]
   if column.size > 0 {
     prove every at, item in column { (at % 2 == 1) == is_odd or item == Complex {} } by {
-      prove identical(item, pattern.get(order + at, order))
       prove fits_parity(pattern, order + at, order, is_odd)
     }
 

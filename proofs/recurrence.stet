@@ -47,14 +47,10 @@ proof fn ratio_sets_the_larger(lower: Int, l: Int, m: Int) {
   claim if m == 0 { upper_for(lower, l, m) <= lower } else { lower <= upper_for(lower, l, m) + 2 }
 
   upper_follows_the_ratio(lower, l, m)
+
+  // The difference factors, and its sign depends only on whether the order is 0.
   prove rise(l, m) - run(l, m) == (2 * l + 1) * (4 * m * m - 1)
-  prove run(l, m) > 0 and rise(l, m) > 0
   prove if m == 0 { rise(l, m) <= run(l, m) } else { rise(l, m) >= run(l, m) }
-  if m == 0 {
-    fractions_chain(1, 1, upper_for(lower, l, m), lower, 1, 1, rise(l, m), run(l, m))
-  } else {
-    fractions_chain(1, 1, lower, upper_for(lower, l, m) + 2, 1, 1, run(l, m), rise(l, m))
-  }
 }
 
 proof fn ratio_nears_one(l: Int, m: Int) {
@@ -93,20 +89,6 @@ proof fn two_divisions_lose_under_two(x: Int, a: Int, b: Int, c: Int, d: Int) {
   first = x * a / b
   second = first * c / d
   prove second * d * b <= first * c * b <= x * a * c
-  prove x * a * c <= (first + 1) * b * c
-  prove (first + 1) * c * b <= (second + 2) * d * b
-}
-
-// If b / a >= p / q >= r / s >= c / d, then b / a >= c / d.
-proof fn fractions_chain(a: Int, b: Int, c: Int, d: Int, p: Int, q: Int, r: Int, s: Int) {
-  require a >= 0, b >= 0, c >= 0, d >= 0, p > 0, q > 0, r > 0, s > 0
-  require a * p <= b * q, r * q <= p * s, c * s <= d * r
-
-  claim a * c <= b * d
-
-  prove a * r * q <= a * p * s <= b * q * s
-  prove a * r <= b * s
-  prove a * c * s <= a * d * r <= b * d * s
 }
 
 proof fn first_step_is_balanced(lower: Int, m: Int) {
@@ -117,12 +99,8 @@ proof fn first_step_is_balanced(lower: Int, m: Int) {
   upper = upper_for(lower, m + 1, m)
   upper_follows_the_ratio(lower, m + 1, m)
   ratio_sets_the_larger(lower, m + 1, m)
-  prove rise(m + 1, m) == (2 * m + 1) * (2 * m + 3) * (4 * m + 4)
-  prove run(m + 1, m) == (2 * m + 1) * (2 * m + 3) * (2 * m + 5)
   prove upper * (2 * m + 5) <= lower * (4 * m + 4)
   prove upper * (2 * m + 5) * (6 * m + 9) <= (4 * m + 10) * one() * (4 * m + 4)
-  prove upper * (6 * m + 9) <= one() * (8 * m + 8)
-  prove 3 * upper <= 4 * one()
 }
 
 proof fn next_step_is_balanced(lower: Int, upper: Int, next: Int, l: Int, m: Int) {
@@ -137,12 +115,9 @@ proof fn next_step_is_balanced(lower: Int, upper: Int, next: Int, l: Int, m: Int
   ratio_nears_one(l, m)
   upper_follows_the_ratio(lower, l, m)
   upper_follows_the_ratio(next, l + 2, m)
-  (rise_now, run_now, rise_next, run_next) = (rise(l, m), run(l, m), rise(l + 2, m), run(l + 2, m))
   if m == 0 {
-    fractions_chain(upper, lower, next, next_upper + 2, run_now, rise_now, run_next, rise_next)
     rising_ratio_keeps_the_limit(lower, upper, next, next_upper, limit_at(l))
   } else {
-    fractions_chain(lower, upper + 2, next_upper, next, rise_now, run_now, rise_next, run_next)
     falling_ratio_keeps_the_limit(lower, upper, next, next_upper, limit_at(l))
   }
 }
@@ -162,11 +137,7 @@ proof fn falling_ratio_keeps_the_limit(
 
   claim next > 0, next_upper <= limit + 128, next * (limit + 128) >= one() * one()
 
-  prove lower >= one() / 2
-  prove next * upper <= one() * one() < (next + 1) * upper
   prove one() / 2 <= next <= 3 * one()
-  prove lower * next_upper <= lower * (limit + 128)
-  prove (next + 1) * upper <= (next + 1) * limit
 }
 
 proof fn rising_ratio_keeps_the_limit(
@@ -183,10 +154,6 @@ proof fn rising_ratio_keeps_the_limit(
   require next == one() * one() / upper, next_upper >= 0, upper * next <= lower * (next_upper + 2)
 
   claim next_upper > 0, next <= limit, next_upper * (limit + 128) >= one() * one()
-
-  prove next * upper <= one() * one() < (next + 1) * upper
-  prove lower * (next_upper + 2) <= limit * (next_upper + 2)
-  prove next_upper >= one() / 4
 }
 
 proof fn slope_is_in_range(lower: Int, slope: Int, upper: Int, l: Int, m: Int) {
@@ -200,6 +167,4 @@ proof fn slope_is_in_range(lower: Int, slope: Int, upper: Int, l: Int, m: Int) {
 
   prove bottom(l + 1) <= 110_000 * top(l + 1, m)
   prove slope * top(l + 1, m) <= (upper + 1) * bottom(l + 1)
-  prove (upper + 1) * bottom(l + 1) <= (upper + 1) * 110_000 * top(l + 1, m)
-  prove slope <= (upper + 1) * 110_000
 }
