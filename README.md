@@ -70,28 +70,60 @@ from four Xeon cores with AVX-512. With AVX2 they're about 1.8 times as long, an
 | 8,192 | 134 million points in 32 s | 201 million points in 59 s |
 
 Each order that's used takes 16 bytes for every degree up to its highest. So a few orders of degree 100,000
-take megabytes, and all of them would take 80 GB.
+take megabytes, and all of them would take 80 GB. Running out of memory isn't a `Refusal`.
 
 ## What's proved
 
-- An order's starting term is zero only at a pole, where it should be. Working it out can't overflow the
-  scale counter, or panic in any other way.
-- `harmonic` gives exactly the same value at `latitude.mirrored()` if degree + order is even, and exactly
-  the opposite one if it's odd.
-- `harmonic` and `set` refuse every degree above `max_degree`, and refuse nothing but what's listed above.
-  A refused `set` changes nothing, and no pattern ever holds a higher degree.
-- In `harmonic`, a term is rescaled only when it leaves the band, and a rescaled term is still far from
-  zero. The integer products of the recurrence never overflow, there or in `evaluate`.
+The laws that compare calls are in proved.stet. model.stet says what the package works out, a latitude at a
+time, and the code is proved to match it bit for bit.
 
-Apart from the starting term's, these proofs are about calls that return. The ranges of the recurrence's
-constants are checked as they're made, and slow/every_order.stet makes every one of them. `evaluate` checks
-on every call that its values are finite.
+- **Starting terms survive.** An order's starting term is zero only at a pole, where it should be.
+  `harmonic` and the vector code in `evaluate` start from that same term, and run the same recurrence. A
+  term is rescaled only when it leaves the band, and is then still far from zero.
+- **Mirrored latitudes agree.** `harmonic` gives exactly the same value at `latitude.mirrored()` if degree
+  + order is even, and exactly the opposite one if it's odd. So does `evaluate`, at every point of a ring,
+  for one harmonic or any pattern of harmonics that are all even or all odd. Negating an angle other than
+  zero gives the mirrored latitude.
+- **Ring order changes no bits.** A ring's values depend only on the pattern and that ring, whatever else
+  is asked for and in whatever order. Rings that were accepted are never refused for being reordered,
+  repeated or fewer.
+- **Refusals.** `harmonic` and `set` refuse every degree above 100,000, and they and the latitudes refuse
+  nothing but what's listed above. `evaluate` refuses only if some ring's first longitude, or one of its
+  values, isn't finite.
+- **Patterns.** A new one is all zeros. `set` changes only the coefficient that it names, or nothing if
+  it's refused.
+- **No crashes.** `harmonic` and `evaluate` always end and never panic, so no index is out of range and no
+  checked sum or product overflows. `set` and `get` never panic either. Each ring gets as many values as
+  it has points.
+
+### Where the proofs stop
+
+- They don't say that the model gives the true harmonics. It also shares some code with the package: the
+  starting term, the recurrence's constants and product, the last scaling of a sum, the Fourier tables,
+  and taking whole turns off a longitude. Whether those give the right numbers is only tested.
+- The proof that odd rings are opposite supposes that `-a + -b` is exactly `-(a + b)`. IEEE 754 says so,
+  but the prover doesn't know it, so that's only tested.
+- They take Stet's own libraries and threads as correct, and suppose that memory doesn't run out.
+- `stet add` reports 2 calls of `panic` and 48 guards, since it doesn't use these proofs. The ones that
+  aren't ruled out are in making a latitude, and in `Scaled`'s `to_float`, `log10` and printing.
+
+## What's checked on every call
+
+- The prover can't follow `sin` or `cos`. So a new latitude checks that its cosine is zero at ±90 degrees
+  and nowhere else, and that its numbers are in range. It would panic if they weren't, and no test has
+  made it.
+- `evaluate` checks that its values are finite, and refuses them otherwise.
 
 ## What's only tested
 
-- Reordering, adding or removing rings changes no bit of any other ring.
-- Mirrored rings of one harmonic are exactly equal or opposite.
-- The vector code in `evaluate` gives the same bits as the recurrence in `harmonic`.
-- Only ±90 degrees is a pole, and a negated angle is the mirrored latitude.
-- The values are right: they're compared with a plain version, with high-precision references, and with the
-  addition theorem. The error stays below 1e-15 × (degree + 2)^1.5 of the ripple's height.
+- The values are right. They're compared with a plain version, with high-precision references, and with
+  the addition theorem. A harmonic's error stays below 1e-15 × (degree + 2)^1.5 of the ripple's height.
+- Rings are right for a pattern with every coefficient up to degree 1,200, for every degree of an order,
+  for every order up to 100,000, and for first longitudes of any size.
+- A harmonic that's below every float shows on its ring, with all its digits, if its coefficient is large
+  enough.
+- A latitude's sine and cosine keep their digits, however close it is to the equator or a pole.
+- Coefficients of 1e270 don't overflow.
+
+slow/every_order.stet checks the addition theorem at degree 100,000. It's too slow for `stet test`, so
+build and run it after changing the recurrence.
