@@ -98,9 +98,10 @@ time, and the code is proved to match it bit for bit.
 
 ### Where the proofs stop
 
-- They don't say that the model gives the true harmonics. It also shares some code with the package: the
-  starting term, the recurrence's constants and product, the last scaling of a sum, the Fourier tables,
-  and taking whole turns off a longitude. Whether those give the right numbers is only tested.
+- They don't say that the model gives the true harmonics. It also shares some code with the package:
+  `Scaled` and complex arithmetic, the starting term, the recurrence's constants and product, the last
+  scaling of a sum, the Fourier tables and bit reversal, and taking whole turns off a longitude. Whether
+  those give the right numbers is only tested.
 - The proof that odd rings are opposite supposes that `-a + -b` is exactly `-(a + b)`. IEEE 754 says so,
   but the prover doesn't know it, so that's only tested.
 - They take Stet's own libraries and threads as correct, and suppose that memory doesn't run out.
@@ -123,7 +124,7 @@ time, and the code is proved to match it bit for bit.
 - A harmonic that's below every float shows on its ring, with all its digits, if its coefficient is large
   enough.
 - A latitude's sine and cosine keep their digits, however close it is to the equator or a pole.
-- Coefficients of 1e270 don't overflow.
+- An order whose coefficients are all 1e270 doesn't overflow.
 
 slow/every_order.stet checks the addition theorem at degree 100,000. It's too slow for `stet test`, so
 build and run it after changing the recurrence.
