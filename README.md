@@ -80,10 +80,10 @@ time, and the code is proved to match it bit for bit.
 - **Starting terms survive.** An order's starting term is zero only at a pole, where it should be.
   `harmonic` and the vector code in `evaluate` start from that same term, and run the same recurrence. A
   term is rescaled only when it leaves the band, and is then still far from zero.
-- **Mirrored latitudes agree.** `harmonic` gives exactly the same value at `latitude.mirrored()` if degree
-  + order is even, and exactly the opposite one if it's odd. So does `evaluate`, at every point of a ring,
-  for one harmonic or any pattern of harmonics that are all even or all odd. Negating an angle other than
-  zero gives the mirrored latitude.
+- **Mirrored latitudes agree.** `harmonic` gives exactly the same value at `latitude.mirrored()` if
+  degree + order is even, and exactly the opposite one if it's odd. So does `evaluate`, at every point of a
+  ring, for one harmonic or any pattern of harmonics that are all even or all odd. Negating an angle other
+  than zero gives the mirrored latitude.
 - **Ring order changes no bits.** A ring's values depend only on the pattern and that ring, whatever else
   is asked for and in whatever order. Rings that were accepted are never refused for being reordered,
   repeated or fewer.
