@@ -127,6 +127,17 @@ test "a tiny harmonic of either parity keeps its digits on a ring" {
   expect (value / F64(expected.mantissa).ldexp(8 * (expected.scale + 112)) - 1.0).abs() < 1e-14
 }
 
+// The true value is 6.704e-322, or about 136 times the smallest float.
+test "a starting term that a float can only just hold shows on a ring of any size" {
+  ring = ring_at(71.0, each(1, 4_096, 4_100, 200_004))
+  expect evaluate(only(660, 660, 1.0), [ring])[0][0] == 6.7e-322
+}
+
+// At the equator, this harmonic is the difference of terms 100,000 times its size.
+test "a coefficient that a float can only just hold gives the true value" {
+  expect evaluate(only(100_000, 0, 1e-320), [ring_at(0.0, 1)]) == [[3.18e-321]]
+}
+
 test "a harmonic that's too small for any coefficient is zero on a ring" {
   coefficients = only(each(9_000, 9_001), 9_000, 1e270)
   expect evaluate(coefficients, [ring_at(each(50.0, -89.0, 90.0), 2)]) == [[0.0, 0.0]]
