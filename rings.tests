@@ -138,6 +138,43 @@ test "a coefficient that a float can only just hold gives the true value" {
   expect evaluate(only(100_000, 0, 1e-320), [ring_at(0.0, 1)]) == [[3.18e-321]]
 }
 
+// Returns a few terms near one order. Their coefficients are small whole numbers, so they stay
+// exact when they're multiplied by any power of two from the smallest float up.
+fn whole_terms(edit rng: random.Rng) -> List<Term> {
+  lowest = rng.below(1 << rng.below(11))
+  var terms = List<Term>()
+  for _ in 0..=rng.below(6) {
+    order = lowest + rng.below(4)
+    (re, im) = (F64(rng.below(15) - 7), if order == 0 { 0.0 } else { F64(rng.below(15) - 7) })
+    terms.push(Term { degree: order + rng.below(1 << rng.below(9)), order, re, im })
+  }
+
+  terms
+}
+
+// Returns a ring's values, with each coefficient multiplied by 2^exponent.
+fn magnified_values(terms: [Term], exponent: Int, ring: Ring) -> List<F64> {
+  magnified = terms.map(t => Term { ..t, re: t.re.ldexp(exponent), im: t.im.ldexp(exponent) })
+  evaluate(coefficients_of(magnified), [ring])[0]
+}
+
+// A pattern's values are in proportion to its coefficients. So one that's near the bottom of the
+// floats has to give the nearest floats to what a much larger copy of it says.
+test "however small a ring's values are, only their last rounding shows it" (seed: u32) {
+  var rng = random.new(seed)
+  terms = whole_terms(edit rng)
+  ring = ring_at(random_degrees(edit rng), 1 + rng.below(70), random_longitude(edit rng))
+  large = magnified_values(terms, 800, ring)
+  peak = large.map(value => value.abs()).max() else panic("the ring has points")
+
+  // This puts the peak between 2^-1076 and 2^-1012, if coefficients from 2^-1074 to 2^784 can.
+  shrinking = (peak.frexp().1 + 1_012 + rng.below(64)).clamp(16, 1_874)
+  smallest_float = F64(1).ldexp(shrinking - 1_074)
+  for j, value in magnified_values(terms, 800 - shrinking, ring) {
+    expect (value.ldexp(shrinking) - large[j]).abs() <= 0.51 * smallest_float
+  }
+}
+
 test "a harmonic that's too small for any coefficient is zero on a ring" {
   coefficients = only(each(9_000, 9_001), 9_000, 1e270)
   expect evaluate(coefficients, [ring_at(each(50.0, -89.0, 90.0), 2)]) == [[0.0, 0.0]]
