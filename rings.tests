@@ -158,20 +158,33 @@ fn magnified_values(terms: [Term], exponent: Int, ring: Ring) -> List<F64> {
   evaluate(coefficients_of(magnified), [ring])[0]
 }
 
+// Returns the most that any of those values could be.
+fn magnified_height(terms: [Term], exponent: Int, ring: Ring) -> F64 {
+  var height = 0.0
+  for term in terms {
+    value = harmonic(term.degree, term.order, ring.latitude)
+    magnitude = F64(value.mantissa.abs()).ldexp(8 * value.scale + exponent)
+    height += 2.0 * term.re.hypot(term.im) * magnitude
+  }
+
+  height
+}
+
 // A pattern's values are in proportion to its coefficients. So one that's near the bottom of the
 // floats has to give the nearest floats to what a much larger copy of it says.
 test "however small a ring's values are, only their last rounding shows it" (seed: u32) {
   var rng = random.new(seed)
   terms = whole_terms(edit rng)
   ring = ring_at(random_degrees(edit rng), 1 + rng.below(70), random_longitude(edit rng))
-  large = magnified_values(terms, 800, ring)
-  peak = large.map(value => value.abs()).max() else panic("the ring has points")
+  (large, height) = (magnified_values(terms, 800, ring), magnified_height(terms, 800, ring))
 
-  // This puts the peak between 2^-1076 and 2^-1012, if coefficients from 2^-1074 to 2^784 can.
-  shrinking = (peak.frexp().1 + 1_012 + rng.below(64)).clamp(16, 1_874)
-  smallest_float = F64(1).ldexp(shrinking - 1_074)
+  // This puts the height between 2^-1076 and 2^-1012, if coefficients from 2^-1074 to 2^784 can.
+  shrinking = (height.frexp().1 + 1_012 + rng.below(64)).clamp(16, 1_874)
+
+  // That's half the smallest float, and the rounding error that the large copy has itself.
+  tolerance = F64(0.51).ldexp(shrinking - 1_074) + 1e-15 * height
   for j, value in magnified_values(terms, 800 - shrinking, ring) {
-    expect (value.ldexp(shrinking) - large[j]).abs() <= 0.51 * smallest_float
+    expect (value.ldexp(shrinking) - large[j]).abs() <= tolerance
   }
 }
 
