@@ -4,12 +4,12 @@
 - SPEC.md doesn't give the supported degree. It's 100,000 here.
 - SPEC.md doesn't give a convention. The harmonics are orthonormal, with the Condon-Shortley sign,
   and the pattern is real, as in HEALPix.
-- SPEC.md doesn't say what kind of number a ring holds. It's an F64, so if an order's whole
-  share of a ring is below 5e-324, it's rounded to zero once it has been summed. A single harmonic
-  keeps its scale, however small.
+- SPEC.md doesn't say what kind of number a ring holds. It's an F64, so a value that's below
+  every float is rounded to zero, as the last step. A single harmonic keeps its scale, however small.
 
 ## Rules that must always hold
-1. A starting term that isn't zero never becomes zero because it's too small.
+1. A starting term that isn't zero never becomes zero because it's too small. A ring's value does so
+   only if no float can hold it.
 2. A harmonic has exactly the same value at mirrored latitudes, or exactly the opposite one.
 3. A request beyond the supported degree is refused, and one within it isn't refused for its degree.
 4. A ring's values have the same bits, whatever other rings are asked for, and in whatever order.

@@ -123,6 +123,8 @@ time, and the code is proved to match it bit for bit.
   for every order up to 100,000, and for first longitudes of any size.
 - A harmonic that's below every float shows on its ring, with all its digits, if its coefficient is large
   enough.
+- Nothing underflows on the way to a ring. A value that a float can only just hold is as close as that
+  float can be, whether it's the harmonics or the coefficients that are tiny.
 - A latitude's sine and cosine keep their digits, however close it is to the equator or a pole.
 - An order whose coefficients are all 1e270 doesn't overflow.
 

@@ -7,7 +7,7 @@ import ./coefficients { Coefficients }
 import ./complex { Complex, agree, multiples_agree, products_agree, sums_agree, sums_keep }
 import ./fourier { RingPlan }
 import ./latitude { Height, Parallel }
-import ./order_sums { Parts, ScaledParts }
+import ./order_sums { Parts, ScaledParts, lift }
 import ./recurrence { Mantissa, Step, starting_term, steps_up_to }
 import ./refusal { Degree, max_degree }
 import ./rings { Ring, within_one_turn }
@@ -90,7 +90,7 @@ internal spec fn northern_value(degree: Degree, order: Degree, parallel: Paralle
   )
 }
 
-// Returns the sum of one order's coefficients times their harmonics, on one parallel.
+// Returns the sum of one order's coefficients times their harmonics, on one parallel, times `lift`.
 internal spec fn order_sum(order: Degree, column: [Complex], parallel: Parallel) -> Parts {
   opaque
 
@@ -108,13 +108,12 @@ internal spec fn term_weights(steps: [Step], column: [Complex]) -> List<Parts> {
   claim result.size == steps.size
 
   range_list(0, steps.size).map(k => Parts {
-    even: coefficient(column, 2 * k) * steps[k].below
-      + coefficient(column, 2 * k + 2) * steps[k].above,
-    odd: coefficient(column, 2 * k + 1) * steps[k].gain,
+    even: lifted(column, 2 * k) * steps[k].below + lifted(column, 2 * k + 2) * steps[k].above,
+    odd: lifted(column, 2 * k + 1) * steps[k].gain,
   })
 }
 
-spec fn coefficient(column: [Complex], at: Int) -> Complex { column.get(at) else Complex {} }
+spec fn lifted(column: [Complex], at: Int) -> Complex { (column.get(at) else Complex {}) * lift }
 
 // Returns the first `count` terms times their weights, added up in the units of the latest terms.
 internal spec fn sums_after(
@@ -136,8 +135,8 @@ internal spec fn sums_after(
 
 internal spec fn plus_term(sums: Parts, term: Mantissa, weight: Parts) -> Parts {
   Parts {
-    even: plus_product(sums.even, F64(term), weight.even),
-    odd: plus_product(sums.odd, F64(term), weight.odd),
+    even: plus_product(sums.even, F64(term) / lift, weight.even),
+    odd: plus_product(sums.odd, F64(term) / lift, weight.odd),
   }
 }
 
@@ -158,7 +157,7 @@ internal spec fn ring_values(pattern: Coefficients, ring: Ring) -> List<F64> {
   opaque
 
   plan = plan_for(ring.points) else return []
-  plan.modeled(waves(pattern, ring))
+  plan.modeled(waves(pattern, ring)).map(value => value / lift)
 }
 
 // A ring with no points has no plan. To a proof, nor does one that's too large for memory.

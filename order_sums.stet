@@ -13,14 +13,21 @@ import ./scaled { Scaled, band_top, scale_bits }
 const lanes = 16
 const scale_factor = F64(1 << scale_bits)
 
+// A float below 2e-308 has too few digits to work with. So from the weights on, a ring is worked
+// out this many times too large, and dividing it is the last step. That covers the 17 bits that
+// cancel at the equator, and all that the roundings in a Fourier transform add up to.
+const lift_bits = 32
+internal const lift = F64(1 << lift_bits)
+
 // The part of a sum that's the same in both hemispheres, and the part that changes sign.
 internal data Parts { even: Complex, odd: Complex }
 
 // Parts that are still in the units of the recurrence, so each is to be multiplied by 256^scale.
+// They aren't lifted, since a mantissa is large enough to do that for them.
 internal data ScaledParts { parts: Parts, scale: Int }
 
 // Returns the sum of coefficient times harmonic on each parallel, in the north and at longitude
-// zero. `column` has the coefficients from degree `order` up.
+// zero, times `lift`. `column` has the coefficients from degree `order` up.
 internal fn sum_order(order: Degree, column: [Complex], parallels: [Parallel]) -> List<Parts> {
   require 0 < column.size <= max_degree + 1 - order
 
@@ -54,8 +61,8 @@ internal fn sum_order(order: Degree, column: [Complex], parallels: [Parallel]) -
   sums
 }
 
-// Returns what each term of the recurrence is to be multiplied by, which is the same on any
-// parallel.
+// Returns what each term of the recurrence is to be multiplied by, times `lift`. That's the same on
+// any parallel.
 fn weights_for(steps: [Step], column: [Complex]) -> List<Parts> {
   require steps.size == (column.size + 1) / 2
 
@@ -66,7 +73,10 @@ fn weights_for(steps: [Step], column: [Complex]) -> List<Parts> {
     odd = column.get(2 * k + 1) else Complex {}
     next_even = column.get(2 * k + 2) else Complex {}
     step = steps[k]
-    Parts { even: column[2 * k] * step.below + next_even * step.above, odd: odd * step.gain }
+    Parts {
+      even: column[2 * k] * lift * step.below + next_even * lift * step.above,
+      odd: odd * lift * step.gain,
+    }
   })
 }
 
@@ -147,7 +157,8 @@ spec fn Rows.terms(self, lane: Lane) -> ModelTerms {
   ModelTerms { previous: @previous[lane], current: @current[lane], scale: @scale[lane] }
 }
 
-// Adds each lane's current term, times the weight, to its sums.
+// Adds each lane's current term, times the weight, to its sums. The weight's lift comes off the
+// term, so that it doesn't make the sums overflow any sooner.
 inline fn Rows.add(edit self, weight: Parts) {
   proved require every i in 0..lanes { @fits(i) }
 
@@ -156,7 +167,7 @@ inline fn Rows.add(edit self, weight: Parts) {
   }
 
   for lane in 0..lanes {
-    term = F64(@current[lane])
+    term = F64(@current[lane]) / lift
     @even_re[lane] = term.mul_add(weight.even.re, @even_re[lane])
     @even_im[lane] = term.mul_add(weight.even.im, @even_im[lane])
     @odd_re[lane] = term.mul_add(weight.odd.re, @odd_re[lane])
@@ -244,12 +255,12 @@ inline fn are_within(terms: [Int; lanes], limit: Int) -> Bool {
 
 spec fn is_limit(limit: Int) -> Bool { 1 << 44 <= limit <= 1 << 60 and limit & (limit - 1) == 0 }
 
-// Applies the scale, and the factor of the latitude's sine that odd harmonics lack in the
+// Applies the scale, the lift, and the factor of the latitude's sine that odd harmonics lack in the
 // recurrence.
 internal fn ScaledParts.unscaled(self, sine: Scaled) -> Parts {
   odd = @parts.odd * (F64(sine.mantissa) / F64(band_top))
   Parts {
-    even: @parts.even.ldexp(@scale * scale_bits),
-    odd: odd.ldexp((@scale + sine.scale) * scale_bits + scaled.band_bits),
+    even: @parts.even.ldexp(@scale * scale_bits + lift_bits),
+    odd: odd.ldexp((@scale + sine.scale) * scale_bits + scaled.band_bits + lift_bits),
   }
 }

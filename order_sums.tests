@@ -13,8 +13,8 @@ fn random_column(edit rng: random.Rng, size: Size) -> List<Complex> {
 fn sum_one_lane(steps: [Step], weights: [Parts], start: Scaled, height: Int) -> ScaledParts {
   var terms = Terms.starting_at(start), even = Complex {}, odd = Complex {}
   for k, step in steps {
-    even = plus_product(even, F64(terms.current), weights[k].even)
-    odd = plus_product(odd, F64(terms.current), weights[k].odd)
+    even = plus_product(even, F64(terms.current) / lift, weights[k].even)
+    odd = plus_product(odd, F64(terms.current) / lift, weights[k].odd)
     scale = terms.scale
     terms.advance(step, height)
     for _ in scale..terms.scale { (even, odd) = (even / 256.0, odd / 256.0) }
@@ -67,7 +67,7 @@ test "an order's sums match the plain version" {
       magnitude += value.abs()
     }
 
-    for error in [sums[i].even - parts[0], sums[i].odd - parts[1]] {
+    for error in [sums[i].even / lift - parts[0], sums[i].odd / lift - parts[1]] {
       expect error.re.hypot(error.im) <= 1e-14 * F64(size) * magnitude + 1e-320
     }
   }

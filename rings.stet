@@ -8,7 +8,7 @@ import ./complex { Complex }
 import ./fourier { RingPlan }
 import ./latitude { Latitude, Parallel }
 import ./model
-import ./order_sums { Parts }
+import ./order_sums { Parts, lift }
 import ./refusal { Refusal }
 
 // Evenly spaced points around a latitude, going east from the first.
@@ -168,7 +168,8 @@ fn evaluate_job(sums: [List<Parts>], job: [Placed], coefficients: Coefficients) 
     invariant every i in 0..at { is_ring_of(values[i], coefficients, job[i].ring) }
 
     if plan.points != placed.ring.points { plan = RingPlan.new(placed.ring.points) }
-    ring_values = plan.values(waves_around(sums, placed, coefficients))
+    var ring_values = plan.values(waves_around(sums, placed, coefficients))
+    for edit value in ring_values { value /= lift }
     prove is_ring_of(ring_values, coefficients, placed.ring) by {
       unfold model.ring_values(coefficients, placed.ring)
     }
@@ -179,7 +180,8 @@ fn evaluate_job(sums: [List<Parts>], job: [Placed], coefficients: Coefficients) 
   values
 }
 
-// Returns each order's wave at the ring's first point. An order with no coefficients has no sums.
+// Returns each order's wave at the ring's first point, times `lift`. An order with no coefficients
+// has no sums.
 fn waves_around(sums: [List<Parts>], placed: Placed, coefficients: Coefficients) -> List<Complex> {
   proved require has_sums_for(placed, sums, coefficients)
 

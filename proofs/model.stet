@@ -23,8 +23,20 @@ internal proof fn mirrored_values_agree(
   }
 
   if plan_for(here.points) is some(plan) {
-    fourier.values_agree(plan, waves(pattern, here), waves(pattern, there), is_odd)
+    (a, b) = (waves(pattern, here), waves(pattern, there))
+    fourier.values_agree(plan, a, b, is_odd)
+    prove every j in 0..plan.points {
+      agree(plan.modeled(a)[j] / lift, plan.modeled(b)[j] / lift, is_odd)
+    } by {
+      lowered_values_agree(plan.modeled(a)[j], plan.modeled(b)[j], is_odd)
+    }
   }
+}
+
+proof fn lowered_values_agree(a: F64, b: F64, is_odd: Bool) {
+  require agree(a, b, is_odd)
+
+  claim agree(a / lift, b / lift, is_odd)
 }
 
 proof fn waves_agree(pattern: Coefficients, order: Int, here: Ring, there: Ring, is_odd: Bool) {
@@ -119,7 +131,7 @@ proof fn sums_stay_zero(
 proof fn zero_plus_zero(sum: Complex, term: Mantissa, weight: Complex) {
   require sum == Complex {}, weight == Complex {}
 
-  claim plus_product(sum, F64(term), weight) == Complex {}
+  claim plus_product(sum, F64(term) / lift, weight) == Complex {}
 }
 
 proof fn zero_shrinks_to_zero(sums: Parts, moves: Int, is_odd: Bool) {
