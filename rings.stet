@@ -168,8 +168,7 @@ fn evaluate_job(sums: [List<Parts>], job: [Placed], coefficients: Coefficients) 
     invariant every i in 0..at { is_ring_of(values[i], coefficients, job[i].ring) }
 
     if plan.points != placed.ring.points { plan = RingPlan.new(placed.ring.points) }
-    var ring_values = plan.values(waves_around(sums, placed, coefficients))
-    for edit value in ring_values { value /= lift }
+    ring_values = plan.values(waves_around(sums, placed, coefficients)).map(value => value / lift)
     prove is_ring_of(ring_values, coefficients, placed.ring) by {
       unfold model.ring_values(coefficients, placed.ring)
     }
