@@ -1,4 +1,5 @@
 import math { pi }
+import random
 import ./plain
 
 type SmallDegree = Int where 0 <= it <= 300
@@ -68,6 +69,31 @@ test "the highest degree is accurate at the poles and the equator, where errors 
     (100_000, 0, 0.0, 0.3183098861818),
   )
   expect is_close(value_at(degree, order, degrees), expected, degree)
+}
+
+// Favors the highest degrees and the lowest orders, which have the largest errors.
+fn random_harmonic(edit rng: random.Rng, highest_order: Int) -> (Int, Int) {
+  degree = (100_000 - rng.below(10_000)) >> if rng.chance(0.5) { 0 } else { rng.below(17) }
+  (degree, rng.below(min(degree, highest_order) + 1) >> rng.below(highest_order.bit_width()))
+}
+
+// The plain version's own error is negligible here.
+test "any harmonic is accurate within a few ripples of the equator" (seed: u32) {
+  var rng = random.new(seed)
+  (degree, order) = random_harmonic(edit rng, 100_000)
+  degrees = min(1_000.0 / F64(degree + 1), 10.0) * rng.float().powi(3)
+  expected = plain.harmonics_up_to(degree + 1, order, degrees)[degree - order..]
+  error = (value_at(degree, order, degrees).to_float() - expected[0]).abs()
+  expect error <= tolerance(degree) * expected[0].hypot(expected[1])
+}
+
+// A much higher order could be below every float here.
+test "a harmonic up to order 50 is accurate beside a pole" (seed: u32) {
+  var rng = random.new(seed)
+  (degree, order) = random_harmonic(edit rng, 50)
+  degrees = 90.0 - (1.0 + 119.0 * rng.float()) / F64(degree + 2)
+  (size, factor) = plain.harmonic_near_pole(degree, order, degrees)
+  expect (value_at(degree, order, degrees).to_float() / size - factor).abs() <= tolerance(degree)
 }
 
 test "a harmonic matches the plain version" (a: SmallDegree, b: SmallDegree, tenths: i16) {

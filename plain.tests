@@ -27,6 +27,25 @@ pub fn harmonics_up_to(degree: Int, order: Int, latitude_degrees: F64) -> List<F
 
 fn coupling(l: Int, m: Int) -> F64 { (F64(l * l - m * m) / F64(4 * l * l - 1)).abs().sqrt() }
 
+// Returns a harmonic as a size and a factor of at most 1, within a third of a ripple of the north
+// pole. The recurrence above loses too many digits there, so this sums the hypergeometric series.
+pub fn harmonic_near_pole(degree: Int, order: Int, latitude_degrees: F64) -> (F64, F64) {
+  distance = (90.0 - latitude_degrees).to_radians()
+  var size = (F64(2 * degree + 1) / (4.0 * pi)).sqrt()
+  for m in 1..=order {
+    size *= -F64((degree + m) * (degree - m + 1)).sqrt() * distance.sin() / F64(2 * m)
+  }
+
+  var factor = 0.0, term = 1.0
+  for n in 1..=30 {
+    factor += term
+    term *= F64((order - degree + n - 1) * (order + degree + n)) / F64((order + n) * n)
+      * (distance / 2.0).sin().powi(2)
+  }
+
+  (size, factor)
+}
+
 pub data Term { degree: Int, order: Int, re: F64, im: F64 }
 
 // Returns a real pattern's value at one point, a harmonic at a time.
