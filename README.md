@@ -126,7 +126,7 @@ time, and the code is proved to match it bit for bit.
 - Nothing underflows on the way to a ring. A value that a float can only just hold is as close as that
   float can be, whether it's the harmonics or the coefficients that are tiny.
 - A latitude's sine and cosine keep their digits, however close it is to the equator or a pole.
-- An order whose coefficients are all 1e270 doesn't overflow.
+- An order whose coefficients are all 1e280 doesn't overflow. Larger ones give the true values or a refusal.
 
 slow/every_order.stet checks the addition theorem at degree 100,000. It's too slow for `stet test`, so
 build and run it after changing the recurrence.

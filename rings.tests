@@ -123,8 +123,16 @@ test "a tiny harmonic of either parity keeps its digits on a ring" {
 
   // The coefficient is 256^112, or 5e269. An order above 0 counts twice.
   coefficient = F64(1).ldexp(if order == 0 { 896 } else { 895 })
+  height = F64(expected.mantissa).ldexp(8 * (expected.scale + 112))
   value = evaluate(only(degree, order, coefficient), [ring_at(degrees, 1)])[0][0]
-  expect (value / F64(expected.mantissa).ldexp(8 * (expected.scale + 112)) - 1.0).abs() < 1e-14
+  expect (value / height - 1.0).abs() < 1e-14
+
+  // An imaginary coefficient gives the same value a quarter of a cycle to the west.
+  if order > 0 {
+    ring = ring_at(degrees, 1, -tau / F64(4 * order))
+    expect (evaluate(only(degree, order, 0.0, coefficient), [ring])[0][0] / height - 1.0).abs()
+      < 1e-14
+  }
 }
 
 // The true value is 6.704e-322, or about 136 times the smallest float.
@@ -220,6 +228,25 @@ test "a sum that overflows is refused" {
   expect evaluate(only(5, 2, 1e270), rings)[0][0].abs() > 1e268
 }
 
+// An overflow can turn into a NaN as well as an infinity, and neither may get lost on the way.
+test "a huge pattern gets its true values, or is refused if it's above 1e280" (seed: u32) {
+  var rng = random.new(seed)
+  terms = whole_terms(edit rng)
+  ring = ring_at(random_degrees(edit rng), 1 + rng.below(70), random_longitude(edit rng))
+
+  // The coefficients are at most 7 * 2^exponent, and 7 * 2^927 is 8e279.
+  exponent = each(927, 928 + rng.below(94))
+  values = magnified_values(terms, exponent, ring) catch :overflow {
+    expect exponent > 927
+    return
+  }
+
+  tolerance = 5e-324 + 1e-15 * magnified_height(terms, 800, ring)
+  for j, smaller in magnified_values(terms, 800, ring) {
+    expect (values[j].ldexp(800 - exponent) - smaller).abs() <= tolerance
+  }
+}
+
 // Checks a few points around a ring against the sums of its waves, which are given at longitude
 // zero. The first longitude needs few enough digits that an order times it is exact.
 fn matches_waves(values: [F64], waves: [Complex], first_longitude: F64, tolerance: F64) -> Bool {
@@ -289,9 +316,9 @@ test "every order shows on a ring, turned by the ring's first longitude" {
     waves.push(coefficient * harmonic(degree, order, latitude).to_float())
   }
 
-  // The values are about 2,000. The rings take each kind of transform, and the last has more than
-  // two points for each cycle of the highest order.
-  rings = [(3, 0.0), (16_384, 0.375), (20_001, -5.5), (200_004, 3.0625)].map(
+  // The values are about 2,000. The rings take each kind of transform, and the last two have more
+  // than two points for each cycle of the highest order.
+  rings = [(3, 0.0), (16_384, 0.375), (20_001, -5.5), (200_001, 1.25), (200_004, 3.0625)].map(
     ((points, longitude)) => Ring { latitude, points, first_longitude_radians: longitude }
   )
   for i, values in harmonics.evaluate(coefficients, rings) {
@@ -327,7 +354,7 @@ test "the highest order is accurate at a large first longitude" {
 
 test "large coefficients are accepted at the highest degree" {
   var coefficients = Coefficients.new()
-  order = each(0, 50_000, 99_999)
-  for degree in order..=100_000 { coefficients.set(degree, order, 1e270) }
+  (order, size) = (each(0, 50_000, 99_999), each(1e270, 1e280))
+  for degree in order..=100_000 { coefficients.set(degree, order, size) }
   expect evaluate(coefficients, [0.0, 0.2, 59.0, 90.0].map(angle => ring_at(angle, 3))) succeeds
 }
