@@ -2,7 +2,7 @@
 
 import math { pi }
 import ./complex { sums_round_symmetrically }
-import ./harmonics { Coefficients, Latitude, Ring, evaluate, harmonic }
+import ./harmonics { Coefficients, Complex, Latitude, Ring, evaluate, harmonic }
 import ./model { has_parity, is_mirror_image }
 
 pub fn mirrored_latitudes_agree(degree: Int, order: Int, at: Latitude) -> Bool {
@@ -18,7 +18,7 @@ pub fn mirrored_latitudes_agree(degree: Int, order: Int, at: Latitude) -> Bool {
 
 // A negated angle gives the mirrored latitude, so the law above holds for those too.
 pub fn negated_degrees_are_mirrored(degrees: F64) -> Bool {
-  require 0.0 < degrees <= 90.0
+  require -90.0 <= degrees <= 90.0, degrees != 0.0
 
   claim succeeds and result
 
@@ -26,7 +26,7 @@ pub fn negated_degrees_are_mirrored(degrees: F64) -> Bool {
 }
 
 pub fn negated_radians_are_mirrored(radians: F64) -> Bool {
-  require 0.0 < radians <= pi / 2.0
+  require -pi / 2.0 <= radians <= pi / 2.0, radians != 0.0
 
   claim succeeds and result
 
@@ -101,6 +101,12 @@ pub proof fn mirrored_rings_agree(
 
 // So the law above covers every pattern of one harmonic.
 pub fn pattern_of_one_harmonic(degree: Int, order: Int, re: F64, im: F64) -> Coefficients {
+  claim succeeds
+    == (0 <= order <= degree <= 100_000
+      and re.is_finite()
+      and im.is_finite()
+      and (order > 0 or im == 0.0))
+  claim if succeeds { identical(result.get(degree, order), Complex { re, im }) }
   claim if succeeds { has_parity(result, (degree + order) % 2 == 1) }
 
   var pattern = Coefficients.new()
