@@ -40,14 +40,16 @@ demo/main.stet is a longer example, which draws a small sky.
 | `harmonic(degree, order, latitude)` | Returns one harmonic at longitude zero, as a `Scaled`. That's `mantissa * 256^scale`, and it has `to_float()` and `log10()`. |
 | `Coefficients.new()`, `set(degree, order, re, im)`, `get(degree, order)` | Holds a pattern. Coefficients that aren't set are zero. |
 | `Ring { latitude, points, first_longitude_radians }` | Describes any number of evenly spaced points, going east from a longitude that's 0 by default. |
-| `evaluate(coefficients, rings)` | Returns a list of F64s for each ring. It uses every core, and is fastest when given all the rings at once. |
+| `evaluate(coefficients, rings)` | Returns a list of F64s for each ring. It spreads the orders and the rings over the cores, and is fastest when given all the rings at once. |
 
 The harmonics Y(l, m) are orthonormal and have the Condon-Shortley sign, and 0 ≤ m ≤ l. The pattern is
 real, as in HEALPix: it's the sum of a(l, 0) Y(l, 0), and of 2 Re(a(l, m) Y(l, m)) for each m above 0.
 
 A call fails with a `Refusal` for a degree above `max_degree`, an order outside 0 to the degree, a
 latitude beyond a pole, a number that isn't finite, an imaginary part at order 0, or a sum that
-overflows, which takes coefficients of about 1e280.
+overflows. That takes coefficients above 1e280, and can happen even if the true values would fit.
+
+A ring holds F64s, so a value below about 2.5e-324 is zero there. Only `harmonic` goes lower.
 
 ## Accuracy and speed
 
@@ -70,7 +72,10 @@ from four Xeon cores with AVX-512. With AVX2 they're about 1.8 times as long, an
 | 8,192 | 134 million points in 32 s | 201 million points in 59 s |
 
 Each order that's used takes 16 bytes for every degree up to its highest. So a few orders of degree 100,000
-take megabytes, and all of them would take 80 GB. Running out of memory isn't a `Refusal`.
+take megabytes, and all of them would take 80 GB. While it runs, `evaluate` also takes 32 bytes for each
+order that's used and each latitude, up to 1,024 latitudes at a time. With 100,000 orders that's 3.3 GB,
+even if each has one coefficient, so pass fewer rings if that's too much. Running out of memory isn't a
+`Refusal`, and stops the program.
 
 ## What's proved
 
@@ -79,7 +84,8 @@ time, and the code is proved to match it bit for bit.
 
 - **Starting terms survive.** An order's starting term is zero only at a pole, where it should be.
   `harmonic` and the vector code in `evaluate` start from that same term, and run the same recurrence. A
-  term is rescaled only when it leaves the band, and is then still far from zero.
+  term is rescaled only when it leaves the band, and is then still far from zero. That it goes on to show
+  in a ring's values is only tested.
 - **Mirrored latitudes agree.** `harmonic` gives exactly the same value at `latitude.mirrored()` if
   degree + order is even, and exactly the opposite one if it's odd. So does `evaluate`, at every point of a
   ring, for one harmonic or any pattern of harmonics that are all even or all odd. Negating an angle other
@@ -88,8 +94,8 @@ time, and the code is proved to match it bit for bit.
   is asked for and in whatever order. Rings that were accepted are never refused for being reordered,
   repeated or fewer.
 - **Refusals.** `harmonic` and `set` refuse every degree above 100,000, and they and the latitudes refuse
-  nothing but what's listed above. `evaluate` refuses only if some ring's first longitude, or one of its
-  values, isn't finite.
+  nothing but what's listed above. `evaluate` refuses only if some ring's first longitude isn't finite, or
+  the model overflows on it. How large a pattern that takes is only tested.
 - **Patterns.** A new one is all zeros. `set` changes only the coefficient that it names, or nothing if
   it's refused.
 - **No crashes.** `harmonic` and `evaluate` always end and never panic, so no index is out of range and no
@@ -99,9 +105,9 @@ time, and the code is proved to match it bit for bit.
 ### Where the proofs stop
 
 - They don't say that the model gives the true harmonics. It also shares some code with the package:
-  `Scaled` and complex arithmetic, the starting term, the recurrence's constants and product, the last
-  scaling of a sum, the Fourier tables and bit reversal, and taking whole turns off a longitude. Whether
-  those give the right numbers is only tested.
+  `Scaled` and complex arithmetic, the starting term, the recurrence's constants and product, the factor
+  that keeps a ring clear of underflow, the last scaling of a sum, the Fourier tables and bit reversal, and
+  taking whole turns off a longitude. Whether those give the right numbers is only tested.
 - The proof that odd rings are opposite supposes that `-a + -b` is exactly `-(a + b)`. IEEE 754 says so,
   but the prover doesn't know it, so that's only tested.
 - They take Stet's own libraries and threads as correct, and suppose that memory doesn't run out.
@@ -119,6 +125,7 @@ time, and the code is proved to match it bit for bit.
 
 - The values are right. They're compared with a plain version, with high-precision references, and with
   the addition theorem. A harmonic's error stays below 1e-15 × (degree + 2)^1.5 of the ripple's height.
+  That's tested at random degrees up to 100,000 beside the equator and the poles, where it's largest.
 - Rings are right for a pattern with every coefficient up to degree 1,200, for every degree of an order,
   for every order up to 100,000, and for first longitudes of any size.
 - A harmonic that's below every float shows on its ring, with all its digits, if its coefficient is large
@@ -126,7 +133,8 @@ time, and the code is proved to match it bit for bit.
 - Nothing underflows on the way to a ring. A value that a float can only just hold is as close as that
   float can be, whether it's the harmonics or the coefficients that are tiny.
 - A latitude's sine and cosine keep their digits, however close it is to the equator or a pole.
-- An order whose coefficients are all 1e280 doesn't overflow. Larger ones give the true values or a refusal.
+- An order whose coefficients are all 1e280 doesn't overflow. Larger ones give the true values or a
+  refusal.
 
 slow/every_order.stet checks the addition theorem at degree 100,000. It's too slow for `stet test`, so
 build and run it after changing the recurrence.

@@ -40,7 +40,8 @@ pub fn harmonic(degree: Int, order: Int, at: Latitude) -> Scaled fails Refusal {
 // harmonic, the pattern is the sum of a(l, 0) Y(l, 0), and of 2 Re(a(l, m) Y(l, m)) for each m
 // above 0.
 //
-// It uses every core. Pass many rings at once, since they share most of the work.
+// It spreads the orders, and then the rings, over the cores. Pass many rings at once, since they
+// share most of the work.
 pub fn evaluate(pattern: Coefficients, around: [Ring]) -> List<List<F64>> fails Refusal {
   claim terminates
   claim never panics

@@ -100,7 +100,8 @@ internal fn Scaled.times_power(self, base: Scaled, exponent: Size) -> Scaled {
   product
 }
 
-// Returns the nearest float, which is zero for a number below about 5e-324.
+// Returns the nearest float, which is zero for a number below about 2.5e-324. Below 2e-308 it's
+// rounded twice, so it may be the next nearest.
 pub fn Scaled.to_float(self) -> F64 { F64(@mantissa).ldexp(@scale * scale_bits) }
 
 // Returns the base-10 logarithm of the magnitude, which is minus infinity for zero.
