@@ -25,6 +25,7 @@ pub fn Coefficients.set(edit self, degree: Int, order: Int, re: F64, im: F64 = 0
   claim succeeds
     == (is_supported and re.is_finite() and im.is_finite() and (order > 0 or im == 0.0))
   claim if degree > 100_000 { fails :degree_too_high(_) }
+  claim if fails reason { reason.suits(degree, order) }
   claim if fails { identical(self, old self) }
   claim if succeeds { identical(@get(degree, order), Complex { re, im }) }
 
@@ -49,6 +50,7 @@ pub fn Coefficients.set(edit self, degree: Int, order: Int, re: F64, im: F64 = 0
 // Returns a harmonic's coefficient, which is zero unless it has been set.
 pub fn Coefficients.get(self, degree: Int, order: Int) -> Complex {
   claim never panics
+  claim succeeds == (0 <= order <= degree <= 100_000)
 
   if not (0 <= order <= degree and order < @by_order.size) { return Complex {} }
   @by_order[order].get(degree - order) else Complex {}

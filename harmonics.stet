@@ -27,6 +27,7 @@ pub fn harmonic(degree: Int, order: Int, at: Latitude) -> Scaled fails Refusal {
   claim never panics
   claim succeeds == (0 <= order <= degree <= max_degree)
   claim if degree > 100_000 { fails :degree_too_high(_) }
+  claim if fails reason { reason.suits(degree, order) }
   claim if succeeds and not at.is_south {
     result == model.northern_value(degree, order, at.parallel)
   }

@@ -31,6 +31,17 @@ pub Refusal is Shown {
 // The ranges of a degree, and of an order.
 internal type Degree = Int where 0 <= it <= max_degree
 
+// True if a call with this degree and order may be refused for this reason. A pair that isn't
+// supported has just one reason, whatever the call, and one that is supported is never blamed.
+internal spec fn Refusal.suits(self, degree: Int, order: Int) -> Bool {
+  if degree > 100_000 { return self is :degree_too_high(l) and l == degree }
+  if order < 0 or order > degree {
+    return self is :no_such_harmonic(l, m) and l == degree and m == order
+  }
+
+  self is not :degree_too_high(_) | :no_such_harmonic(_, _)
+}
+
 internal fn check_harmonic(degree: Int, order: Int) fails Refusal {
   claim succeeds == (0 <= order <= degree <= max_degree)
 
