@@ -7,8 +7,6 @@
 - SPEC.md doesn't say what kind of number a ring holds. It's an F64, so a value that's below
   every float is rounded to zero, as the last step. A single harmonic keeps its scale, however small.
   Should a ring hold `Scaled` values too, so that no starting term is ever zero there?
-- Is reading a coefficient a "request"? `get` returns zero for a degree above 100,000, or an order
-  outside 0 to the degree. That's true of the pattern, but hides swapped arguments. It could refuse.
 - SPEC.md gives no limit on memory. `evaluate` can take 3.3 GB for a small pattern with every order,
   and running out stops the program. Smaller batches would take less, and be slower.
 - SPEC.md gives no range for coefficients. Those above 1e280 may be refused, even if the true values
@@ -18,8 +16,8 @@
 1. A starting term that isn't zero never becomes zero because it's too small. A ring's value does so
    only if no float can hold it.
 2. A harmonic has exactly the same value at mirrored latitudes, or exactly the opposite one.
-3. A request to evaluate or set a harmonic beyond the supported degree is refused, and one within it
-   isn't refused for its degree.
+3. Every request with a degree and an order, even a read, is refused if they aren't supported, and
+   for the same reason in each call. No supported pair is refused for its degree or its order.
 4. A ring's values have the same bits, whatever other rings are asked for, and in whatever order.
 5. The values are those of the true harmonics, to the accuracy that README.md gives, even where the
    recurrence starts far below the smallest float.

@@ -38,7 +38,7 @@ demo/main.stet is a longer example, which draws a small sky.
 |-|-|
 | `Latitude.from_degrees(x)`, `from_radians(x)` | Makes a latitude, with north positive. It has `mirrored()` and `is_pole()`. |
 | `harmonic(degree, order, latitude)` | Returns one harmonic at longitude zero, as a `Scaled`. That's `mantissa * 256^scale`, and it has `to_float()` and `log10()`. |
-| `Coefficients.new()`, `set(degree, order, re, im)`, `get(degree, order)` | Holds a pattern. Coefficients that aren't set are zero. |
+| `Coefficients.new()`, `set(degree, order, re, im)`, `get(degree, order)` | Holds a pattern. A supported harmonic that isn't set reads as zero. |
 | `Ring { latitude, points, first_longitude_radians }` | Describes any number of evenly spaced points, going east from a longitude that's 0 by default. |
 | `evaluate(coefficients, rings)` | Returns a list of F64s for each ring. It spreads the orders and the rings over the cores, and is fastest when given all the rings at once. |
 
@@ -93,9 +93,10 @@ time, and the code is proved to match it bit for bit.
 - **Ring order changes no bits.** A ring's values depend only on the pattern and that ring, whatever else
   is asked for and in whatever order. Rings that were accepted are never refused for being reordered,
   repeated or fewer.
-- **Refusals.** `harmonic` and `set` refuse every degree above 100,000, and they and the latitudes refuse
-  nothing but what's listed above. `evaluate` refuses only if some ring's first longitude isn't finite, or
-  the model overflows on it. How large a pattern that takes is only tested.
+- **Refusals.** `harmonic`, `set` and `get` refuse every degree above 100,000 and every order outside 0 to
+  the degree, all with the same reason. They and the latitudes refuse nothing but what's listed above.
+  `evaluate` refuses only if some ring's first longitude isn't finite, or the model overflows on it. How
+  large a pattern that takes is only tested.
 - **Patterns.** A new one is all zeros. `set` changes only the coefficient that it names, or nothing if
   it's refused.
 - **No crashes.** `harmonic` and `evaluate` always end and never panic, so no index is out of range and no

@@ -1,5 +1,5 @@
 import ./complex { Complex }
-import ./refusal { Refusal, check_harmonic, max_degree }
+import ./refusal { Degree, Refusal, check_harmonic, max_degree }
 
 // How much of each harmonic a real pattern holds. Those that aren't set are zero. Each order takes
 // 16 bytes for every degree up to the highest that's set in it, so unused orders cost next to
@@ -10,8 +10,8 @@ pub type Coefficients { internal readonly by_order: List<List<Complex>> }
   claim every order, column in @by_order { order + column.size <= max_degree + 1 }
 
 pub fn Coefficients.new() -> Coefficients {
-  claim every degree: Int {
-    every order: Int { identical(result.get(degree, order), Complex {}) }
+  claim every degree: Degree {
+    every order in 0..=degree { identical(result.get(degree, order), Complex {}) }
   }
 
   Coefficients { by_order: [] }
@@ -30,8 +30,8 @@ pub fn Coefficients.set(edit self, degree: Int, order: Int, re: F64, im: F64 = 0
   claim if succeeds { identical(@get(degree, order), Complex { re, im }) }
 
   // Every other coefficient is left as it was.
-  claim every l: Int {
-    every m: Int {
+  claim every l: Degree {
+    every m in 0..=l {
       (l == degree and m == order) or identical(@get(l, m), (old self).get(l, m))
     }
   }
@@ -47,11 +47,14 @@ pub fn Coefficients.set(edit self, degree: Int, order: Int, re: F64, im: F64 = 0
   column[degree - order] = value
 }
 
-// Returns a harmonic's coefficient, which is zero unless it has been set.
-pub fn Coefficients.get(self, degree: Int, order: Int) -> Complex {
+// Returns a harmonic's coefficient, which is zero unless it has been set. It refuses the same
+// degrees and orders as `set`.
+pub fn Coefficients.get(self, degree: Int, order: Int) -> Complex fails Refusal {
   claim never panics
   claim succeeds == (0 <= order <= degree <= 100_000)
+  claim if fails reason { reason.suits(degree, order) }
 
-  if not (0 <= order <= degree and order < @by_order.size) { return Complex {} }
+  check_harmonic(degree, order)
+  if order >= @by_order.size { return Complex {} }
   @by_order[order].get(degree - order) else Complex {}
 }

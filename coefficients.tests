@@ -13,6 +13,11 @@ test "coefficients agree with a map" (changes: List<(Small, Small, i16)>) {
 
   for degree in -1..=6 {
     for order in -1..=6 {
+      if order < 0 or order > degree {
+        expect coefficients.get(degree, order) fails :no_such_harmonic(_, _)
+        continue
+      }
+
       expected = model.get((degree, order)).map(re => Complex { re, im: F64(order) })
         else Complex {}
       expect coefficients.get(degree, order) == expected

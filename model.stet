@@ -205,7 +205,9 @@ internal spec fn has_parity(pattern: Coefficients, is_odd: Bool) -> Bool {
 spec fn fits_parity(pattern: Coefficients, degree: Degree, order: Degree, is_odd: Bool) -> Bool {
   opaque
 
-  ((degree + order) % 2 == 1) == is_odd or pattern.get(degree, order) == Complex {}
+  // A pair that `get` refuses is no harmonic of the pattern.
+  coefficient = pattern.get(degree, order) catch _ { return true }
+  ((degree + order) % 2 == 1) == is_odd or coefficient == Complex {}
 }
 
 internal spec fn is_mirror_image(here: Ring, there: Ring) -> Bool {
