@@ -50,6 +50,16 @@ test "a term that stays below every float keeps its digits" {
   expect "{value_at(100_000, 100_000, 89.99999999999999)}" == "3.043184e-1560550"
 }
 
+test "a harmonic at the bottom of the floats converts to the nearest one" {
+  (order, degrees, expected) = each(
+    (11_412, 20.0, 1.60364199409174e-308),
+    (11_411, 20.0, -1.7065227811376474e-308),
+    (660, 71.0, 3.36e-322),
+    (30_000, 71.0, 0.0),
+  )
+  expect value_at(order, order, degrees).to_float() == expected
+}
+
 // These come from the closed form, with 300 bits. The first angle is the float nearest pi/2.
 test "a starting term keeps its digits at the last radians before a pole" {
   (radians, expected) = each(
