@@ -1,4 +1,5 @@
 import big { Integer }
+import random
 
 test "a float converts there and back exactly" (x: F64) {
   if x.is_finite() { expect Scaled.from_float(x).to_float() == x }
@@ -7,6 +8,55 @@ test "a float converts there and back exactly" (x: F64) {
 test "the smallest and largest floats convert exactly" {
   x = each(5e-324, -5e-324, F64.smallest_normal(), F64.max_value(), 1.0, 0.0)
   expect Scaled.from_float(x).to_float() == x
+}
+
+// Returns the nearest float, by exact arithmetic.
+fn nearest_float(x: Scaled) -> F64 {
+  numerator = Integer.from_int(x.mantissa).shl(max(8 * x.scale, 0))
+  denominator = Integer.from_int(1).shl(max(-8 * x.scale, 0))
+  numerator.divide_to_float(denominator) else F64.infinity().copysign(F64(x.mantissa))
+}
+
+fn converts_to_nearest(x: Scaled) -> Bool {
+  [x, x.negated()].all(signed => signed.to_float().bits() == nearest_float(signed).bits())
+}
+
+// The scales go from below the smallest float to above the largest.
+test "a number of any size converts to the nearest float" (seed: u32) {
+  var rng = random.new(seed)
+  for scale in -150..=130 {
+    mantissa = rng.below(band_top) >> rng.below(scale_bits)
+    expect converts_to_nearest(Scaled.from_parts(mantissa, scale))
+  }
+}
+
+// Random digits are seldom near a tie, so this puts one at each bit in turn. Floats have fewer
+// digits at these scales, but for the last.
+test "a number at or beside a tie converts to the nearest float" (seed: u32) {
+  var rng = random.new(seed)
+  digits = (band_top - 1 - rng.below(1 << rng.below(band_bits))) >> rng.below(scale_bits)
+  for scale in -143..=-134 {
+    for bit in 1..band_bits {
+      tie = ((digits >> bit) | 1) << bit
+      for mantissa in tie - 1..=tie + 1 {
+        expect converts_to_nearest(Scaled.from_parts(mantissa, scale))
+      }
+    }
+  }
+}
+
+// Half the smallest float is 32 * 256^-135.
+test "a tie goes to the even float" {
+  (mantissa, scale, expected) = each(
+    (32, -135, 0.0),
+    (3 * 32, -135, 1e-323),
+    (5 * 32, -135, 1e-323),
+    (((1 << 53) - 1) * 32, -135, F64.smallest_normal()),
+    ((1 << 53) + 1, 0, F64(1 << 53)),
+    ((1 << 53) + 3, 0, F64((1 << 53) + 4)),
+  )
+  sign = each(1, -1)
+  expect Scaled.from_parts(sign * mantissa, scale).to_float() == F64(sign) * expected
 }
 
 test "a number has one form" (mantissa: i32, scale: i16) {
