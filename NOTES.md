@@ -22,6 +22,7 @@
 5. The values are those of the true harmonics, to the accuracy that README.md gives, even where the
    recurrence starts far below the smallest float.
 6. No value is ever infinite or NaN. What can't be worked out is refused.
+7. `to_float` gives the nearest float, at every size. A tie goes to the even float.
 
 ## Other rules
 - A ring with no points gets an empty list, and a pattern with no coefficients is zero everywhere.

@@ -37,7 +37,7 @@ demo/main.stet is a longer example, which draws a small sky.
 | Call | What it does |
 |-|-|
 | `Latitude.from_degrees(x)`, `from_radians(x)` | Makes a latitude, with north positive. It has `mirrored()` and `is_pole()`. |
-| `harmonic(degree, order, latitude)` | Returns one harmonic at longitude zero, as a `Scaled`. That's `mantissa * 256^scale`, and it has `to_float()` and `log10()`. |
+| `harmonic(degree, order, latitude)` | Returns one harmonic at longitude zero, as a `Scaled`. That's `mantissa * 256^scale`, and it has `log10()`, and `to_float()` for the nearest float. |
 | `Coefficients.new()`, `set(degree, order, re, im)`, `get(degree, order)` | Holds a pattern. A supported harmonic that isn't set reads as zero. |
 | `Ring { latitude, points, first_longitude_radians }` | Describes any number of evenly spaced points, going east from a longitude that's 0 by default. |
 | `evaluate(coefficients, rings)` | Returns a list of F64s for each ring. It spreads the orders and the rings over the cores, and is fastest when given all the rings at once. |
@@ -127,6 +127,8 @@ time, and the code is proved to match it bit for bit.
 - The values are right. They're compared with a plain version, with high-precision references, and with
   the addition theorem. A harmonic's error stays below 1e-15 × (degree + 2)^1.5 of the ripple's height.
   That's tested at random degrees up to 100,000 beside the equator and the poles, where it's largest.
+- `to_float` gives the nearest float, and a tie goes to the even one. It's compared with exact arithmetic
+  across the whole range of floats, and at and beside ties.
 - Rings are right for a pattern with every coefficient up to degree 1,200, for every degree of an order,
   for every order up to 100,000, and for first longitudes of any size.
 - A harmonic that's below every float shows on its ring, with all its digits, if its coefficient is large

@@ -100,9 +100,18 @@ internal fn Scaled.times_power(self, base: Scaled, exponent: Size) -> Scaled {
   product
 }
 
-// Returns the nearest float, which is zero for a number below about 2.5e-324. Below 2e-308 it's
-// rounded twice, so it may be the next nearest.
-pub fn Scaled.to_float(self) -> F64 { F64(@mantissa).ldexp(@scale * scale_bits) }
+// Returns the nearest float, which is zero for a number below about 2.5e-324. A tie goes to the
+// even float.
+pub fn Scaled.to_float(self) -> F64 {
+  // A float has at most 53 bits, and none below 2^-1074.
+  exponent = @scale * scale_bits
+  dropped = max(@mantissa.abs().bit_width() - 53, -1_074 - exponent)
+  if @is_zero() or dropped > band_bits { return F64(0).copysign(F64(@mantissa)) }
+
+  // This is the only rounding, since a float holds what's left exactly.
+  digits = @mantissa.mul_div(1, 1 << dropped, :half_even) else panic("a smaller number fits too")
+  F64(digits).ldexp(exponent + dropped).copysign(F64(@mantissa))
+}
 
 // Returns the base-10 logarithm of the magnitude, which is minus infinity for zero.
 pub fn Scaled.log10(self) -> F64 {

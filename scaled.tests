@@ -59,6 +59,10 @@ test "a tie goes to the even float" {
   expect Scaled.from_parts(sign * mantissa, scale).to_float() == F64(sign) * expected
 }
 
+test "a negative number that rounds to zero keeps its sign" {
+  expect Scaled.from_parts(each(-1, -20, -32), -135).to_float().bits() == 1 << 63
+}
+
 test "a number has one form" (mantissa: i32, scale: i16) {
   expect Scaled.from_parts(mantissa, scale)
     == Scaled.from_parts(Int(mantissa) * 256, Int(scale) - 1)
