@@ -125,12 +125,8 @@ fn evaluate_batch(coefficients: Coefficients, rings: [Ring]) -> List<List<F64>> 
     order_sums.sum_order(order, columns[order], parallels)
   })
 
-  jobs = threads.filled_by(placed.size.ceil_div(rings_per_job), job => {
-    evaluate_job(sums, placed.chunk_up_to(job, rings_per_job), coefficients)
-  })
-
   var values = List<List<F64>>()
-  for job, job_values in take jobs {
+  for job, job_values in take run_jobs(sums, placed, coefficients) {
     invariant are_values_of(values, coefficients, rings[..min(job * rings_per_job, rings.size)])
 
     values.append(job_values)
@@ -150,6 +146,25 @@ spec fn has_sums_for(placed: Placed, sums: [List<Parts>], coefficients: Coeffici
         )
     }
   }
+}
+
+// Returns each job's rings. This is when a batch holds the most memory: a sum takes 32 bytes, and
+// each job may be running, with a wave of 16 bytes for every order.
+fn run_jobs(
+  sums: [List<Parts>],
+  placed: [Placed],
+  coefficients: Coefficients,
+) -> List<List<List<F64>>> {
+  spec job_count = placed.size.ceil_div(rings_per_job)
+  spec held_bytes = 32 * sums.sum(row => row.size) + 16 * sums.size * job_count
+  spec pattern_bytes = 16 * coefficients.by_order.sum(column => column.size)
+
+  proved require held_bytes <= max(300_000_000, pattern_bytes)
+  proved require every each in placed { has_sums_for(each, sums, coefficients) }
+
+  threads.filled_by(placed.size.ceil_div(rings_per_job), job => {
+    evaluate_job(sums, placed.chunk_up_to(job, rings_per_job), coefficients)
+  })
 }
 
 fn evaluate_job(sums: [List<Parts>], job: [Placed], coefficients: Coefficients) -> List<List<F64>> {
