@@ -7,8 +7,6 @@
 - SPEC.md doesn't say what kind of number a ring holds. It's an F64, so a value that's below
   every float is rounded to zero, as the last step. A single harmonic keeps its scale, however small.
   Should a ring hold `Scaled` values too, so that no starting term is ever zero there?
-- SPEC.md gives no limit on memory. `evaluate` can take 3.3 GB for a small pattern with every order,
-  and running out stops the program. Smaller batches would take less, and be slower.
 - SPEC.md gives no range for coefficients. Those above 1e280 may be refused, even if the true values
   would fit. Giving each order's coefficients a scale of their own would accept more of them.
 
@@ -23,6 +21,8 @@
    recurrence starts far below the smallest float.
 6. No value is ever infinite or NaN. What can't be worked out is refused.
 7. `to_float` gives the nearest float, at every size. A tie goes to the even float.
+8. The memory that `evaluate` holds for each order at each latitude totals at most 300 MB, or the size
+   of the stored pattern if that's larger, however many rings are passed. Nothing is refused for it.
 
 ## Other rules
 - A ring with no points gets an empty list, and a pattern with no coefficients is zero everywhere.

@@ -72,10 +72,12 @@ from four Xeon cores with AVX-512. With AVX2 they're about 1.8 times as long, an
 | 8,192 | 134 million points in 32 s | 201 million points in 59 s |
 
 Each order that's used takes 16 bytes for every degree up to its highest. So a few orders of degree 100,000
-take megabytes, and all of them would take 80 GB. While it runs, `evaluate` also takes 32 bytes for each
-order that's used and each latitude, up to 1,024 latitudes at a time. With 100,000 orders that's 3.3 GB,
-even if each has one coefficient, so pass fewer rings if that's too much. Running out of memory isn't a
-`Refusal`, and stops the program.
+take megabytes, and all of them would take 80 GB.
+
+While it runs, `evaluate` also holds memory for each order at each latitude. That totals at most 300 MB, or
+the size of the stored pattern if that's larger, however many rings you pass, since it works through them
+in batches that fit. The values that it returns are extra, and so are each core's tables for one order and
+one size of ring. Running out of memory isn't a `Refusal`, and stops the program.
 
 ## What's proved
 
@@ -99,6 +101,9 @@ time, and the code is proved to match it bit for bit.
   large a pattern that takes is only tested.
 - **Patterns.** A new one is all zeros. `set` changes only the coefficient that it names, or nothing if
   it's refused.
+- **Memory.** The numbers that a batch of rings needs for each order at each latitude fit the limit above,
+  on any number of cores. That's a count of their bytes. What the allocator adds, and that each batch is
+  freed before the next, is only tested.
 - **No crashes.** `harmonic` and `evaluate` always end and never panic, so no index is out of range and no
   checked sum or product overflows. `set` and `get` never panic either. Each ring gets as many values as
   it has points.
@@ -138,6 +143,7 @@ time, and the code is proved to match it bit for bit.
 - A latitude's sine and cosine keep their digits, however close it is to the equator or a pole.
 - An order whose coefficients are all 1e280 doesn't overflow. Larger ones give the true values or a
   refusal.
+- A program that evaluates all 100,001 orders on 1,024 rings grows by less than 300 MB.
 
 slow/every_order.stet checks the addition theorem at degree 100,000. It's too slow for `stet test`, so
 build and run it after changing the recurrence.

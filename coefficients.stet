@@ -7,6 +7,7 @@ import ./refusal { Degree, Refusal, check_harmonic, max_degree }
 //
 // The coefficient of degree l and order m is at by_order[m][l - m].
 pub type Coefficients { internal readonly by_order: List<List<Complex>> }
+  claim @by_order.size <= max_degree + 1
   claim every order, column in @by_order { order + column.size <= max_degree + 1 }
 
 pub fn Coefficients.new() -> Coefficients {

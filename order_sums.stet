@@ -39,6 +39,7 @@ internal fn sum_order(order: Degree, column: [Complex], parallels: [Parallel]) -
   steps = recurrence.steps_up_to(order + column.size - 1, order)
   weights = weights_for(steps, column)
   var sums = List<Parts>()
+  sums.reserve_exact(parallels.size)  // Spare room would count against the memory limit.
   for first in 0..parallels.size by lanes {
     invariant sums.size == min(first, parallels.size)
     invariant every i in 0..sums.size {

@@ -3,6 +3,7 @@
 
 import math { tau }
 import parallel as threads
+import ./budget { Budget }
 import ./coefficients { Coefficients }
 import ./complex { Complex }
 import ./fourier { RingPlan }
@@ -14,7 +15,7 @@ import ./refusal { Refusal }
 // Evenly spaced points around a latitude, going east from the first.
 pub data Ring { latitude: Latitude, points: Size, first_longitude_radians: F64 = 0.0 }
 
-// A batch shares each order's steps, and holds up to 32 bytes for each of its rings and each order.
+// A batch shares each order's steps. It has fewer rings than this if they'd take too much memory.
 const rings_per_batch = 1024
 
 // A thread's job shares a plan among its rings of one size.
@@ -44,16 +45,21 @@ internal fn evaluate(
   prove every index in indexes { 0 <= index < rings.size and rings[index].points > 0 }
   prove every index, ring in rings { ring.points == 0 or indexes.has(index) }
 
-  var values = List.filled(rings.size, List<F64>())
-  for first in 0..indexes.size by batch_size {
-    invariant has_done(min(first, indexes.size), indexes, values, coefficients, rings)
+  var values = List.filled(rings.size, List<F64>()), first = 0
+  while first < indexes.size {
+    invariant has_done(first, indexes, values, coefficients, rings)
+    decreases indexes.size - first
 
-    batch = indexes[first..].first_items(batch_size)
-    for i, ring_values in take evaluate_batch(coefficients, batch.map(index => rings[index])) {
+    offered = indexes[first..].first_items(batch_size)
+    batch = evaluate_batch(coefficients, offered.map(index => rings[index]))
+    count = batch.size
+    for i, ring_values in take batch {
       invariant has_done(first + i, indexes, values, coefficients, rings)
 
-      values[batch[i]] = ring_values
+      values[offered[i]] = ring_values
     }
+
+    first += count
   }
 
   prove are_values_of(values, coefficients, rings)
@@ -103,19 +109,25 @@ spec fn is_ring_of(values: [F64], coefficients: Coefficients, ring: Ring) -> Boo
 // A ring, and where its parallel is among those of its batch.
 data Placed { ring: Ring where it.points > 0, slot: Size }
 
+// Returns the values of the first rings, as many as there's memory for.
 fn evaluate_batch(coefficients: Coefficients, rings: [Ring]) -> List<List<F64>> {
   proved require every ring in rings { ring.points > 0 }
 
-  claim are_values_of(result, coefficients, rings)
+  claim min(rings.size, 1) <= result.size <= rings.size
+  claim are_values_of(result, coefficients, rings[..result.size])
 
+  budget = Budget.new(coefficients)
   var parallels = List<Parallel>(), placed = List<Placed>()
   for at, ring in rings {
-    invariant placed.size == at
+    invariant placed.size == at and parallels.size <= at
+    invariant budget.allows(parallels.size, at.ceil_div(rings_per_job))
     invariant every i, each in placed {
       identical(each.ring, rings[i]) and parallels.get(each.slot) == rings[i].latitude.parallel
     }
 
-    if parallels.last() != ring.latitude.parallel { parallels.push(ring.latitude.parallel) }
+    is_new = parallels.last() != ring.latitude.parallel
+    if not budget.allows(parallels.size + Int(is_new), (at + 1).ceil_div(rings_per_job)) { break }
+    if is_new { parallels.push(ring.latitude.parallel) }
     placed.push(Placed { ring, slot: parallels.size - 1 })
   }
 
@@ -125,14 +137,28 @@ fn evaluate_batch(coefficients: Coefficients, rings: [Ring]) -> List<List<F64>> 
     order_sums.sum_order(order, columns[order], parallels)
   })
 
+  proof sums_are_counted(sums, columns, parallels.size)
   var values = List<List<F64>>()
   for job, job_values in take run_jobs(sums, placed, coefficients) {
-    invariant are_values_of(values, coefficients, rings[..min(job * rings_per_job, rings.size)])
+    invariant are_values_of(values, coefficients, rings[..min(job * rings_per_job, placed.size)])
 
     values.append(job_values)
   }
 
   values
+}
+
+proof fn sums_are_counted(sums: [List<Parts>], columns: [List<Complex>], parallels: Size) {
+  require sums.size == columns.size
+  require every order, column in columns {
+    sums[order].size == if column.size > 0 { parallels } else { 0 }
+  }
+
+  claim sums.sum(row => row.size) == columns.count(column => column.size > 0) * parallels
+
+  if sums.size > 0 {
+    sums_are_counted(sums[..sums.size - 1], columns[..sums.size - 1], parallels)
+  }
 }
 
 // True if the ring's slot holds each order's sum on the ring's own parallel.

@@ -1,0 +1,44 @@
+// How large a batch of rings may be, for the memory that it holds for each order at each latitude.
+
+import ./coefficients { Coefficients }
+import ./refusal { max_degree }
+
+// The limit is this, or the size of the pattern if that's larger.
+const least_limit_bytes = 300_000_000
+
+const complex_bytes = 16
+
+type OrderCount = Int where 0 <= it <= max_degree + 1
+
+// The counts of a pattern that decide what a batch needs, and what it may have.
+internal type Budget { orders: OrderCount, used_orders: OrderCount, coefficients: Size }
+
+internal fn Budget.new(pattern: Coefficients) -> Budget {
+  claim never panics
+  claim result.orders == pattern.by_order.size
+  claim result.used_orders == pattern.by_order.count(column => column.size > 0)
+  claim result.coefficients == pattern.by_order.sum(column => column.size)
+
+  columns = pattern.by_order
+  var used_orders = 0, coefficients = 0
+  for order, column in columns {
+    invariant 0 <= coefficients <= order * (max_degree + 1)
+    invariant used_orders == columns[..order].count(each => each.size > 0)
+    invariant coefficients == columns[..order].sum(each => each.size)
+
+    if not column.is_empty() { used_orders += 1 }
+    coefficients += column.size
+  }
+
+  Budget { orders: columns.size, used_orders, coefficients }
+}
+
+// A parallel has two sums for each order that's used, and a running job has a wave for every order.
+internal fn Budget.allows(self, parallels: Size, jobs: Size) -> Bool {
+  needed = complex_bytes * (2 * i128(@used_orders) * parallels + i128(@orders) * jobs)
+  limit = max(least_limit_bytes, complex_bytes * @coefficients)
+
+  // The last third is for the allocator, which rounds a list up by as much as a quarter, and keeps
+  // some free memory for each thread.
+  needed <= limit / 3 * 2
+}
