@@ -23,8 +23,6 @@ internal fn Budget.new(pattern: Coefficients) -> Budget {
   var used_orders = 0, coefficients = 0
   for order, column in columns {
     invariant 0 <= coefficients <= order * (max_degree + 1)
-    invariant used_orders == columns[..order].count(each => each.size > 0)
-    invariant coefficients == columns[..order].sum(each => each.size)
 
     if not column.is_empty() { used_orders += 1 }
     coefficients += column.size

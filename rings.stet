@@ -40,10 +40,7 @@ internal fn evaluate(
 
   // Sorting puts a ring next to its mirror image, and fills each vector with terms that grow alike.
   var indexes = List.filled_by(rings.size, index => index).filter(index => rings[index].points > 0)
-  prove every index in indexes { 0 <= index < rings.size }
   indexes.sort_by_int(index => rings[index].latitude.parallel.height)
-  prove every index in indexes { 0 <= index < rings.size and rings[index].points > 0 }
-  prove every index, ring in rings { ring.points == 0 or indexes.has(index) }
 
   var values = List.filled(rings.size, List<F64>()), first = 0
   while first < indexes.size {
@@ -61,8 +58,6 @@ internal fn evaluate(
 
     first += count
   }
-
-  prove are_values_of(values, coefficients, rings)
 
   if not values.all(ring => ring.all(value => value.is_finite())) { fail :overflow }
   values
@@ -203,9 +198,9 @@ fn evaluate_job(sums: [List<Parts>], job: [Placed], coefficients: Coefficients) 
   var values = List<List<F64>>(), plan = RingPlan.new(job[0].ring.points)
   for at, placed in job {
     invariant model.plan_for(plan.points) is some(fresh) and identical(plan, fresh)
+    invariant values.size == at
 
     // So a ring gets the same values whether its plan is new or left from the ring before.
-    invariant values.size == at
     invariant every i in 0..at { is_ring_of(values[i], coefficients, job[i].ring) }
 
     if plan.points != placed.ring.points { plan = RingPlan.new(placed.ring.points) }

@@ -69,7 +69,7 @@ internal proof fn sums_agree(a: Complex, b: Complex, c: Complex, d: Complex, is_
 
   // The imaginary parts go the same way.
   floats_add(a.im, b.im, c.im, d.im, is_opposite)
-  floats_subtract(a.im, b.im, c.im, d.im, is_opposite)
+  floats_subtract(a.im, b.im, c.im, d.im, is_opposite)  // So do their differences.
 }
 
 internal proof fn multiples_agree(a: Complex, b: Complex, factor: F64, is_opposite: Bool) {
@@ -79,6 +79,8 @@ internal proof fn multiples_agree(a: Complex, b: Complex, factor: F64, is_opposi
 
   // The real and imaginary parts are multiplied separately.
   floats_multiply(a.re, b.re, factor, is_opposite)
+
+  // The imaginary parts go the same way.
   floats_multiply(a.im, b.im, factor, is_opposite)
 }
 
