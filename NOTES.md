@@ -1,14 +1,7 @@
 # Notes
 
 ## Open questions
-- SPEC.md doesn't give the supported degree. It's 100,000 here.
-- SPEC.md doesn't give a convention. The harmonics are orthonormal, with the Condon-Shortley sign,
-  and the pattern is real, as in HEALPix.
-- SPEC.md doesn't say what kind of number a ring holds. It's an F64, so a value that's below
-  every float is rounded to zero, as the last step. A single harmonic keeps its scale, however small.
-  Should a ring hold `Scaled` values too, so that no starting term is ever zero there?
-- SPEC.md gives no range for coefficients. Those above 1e280 may be refused, even if the true values
-  would fit. Giving each order's coefficients a scale of their own would accept more of them.
+None.
 
 ## Rules that must always hold
 1. A starting term that isn't zero never becomes zero because it's too small. A ring's value does so
