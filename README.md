@@ -117,8 +117,8 @@ time, and the code is proved to match it bit for bit.
 - The proof that odd rings are opposite supposes that `-a + -b` is exactly `-(a + b)`. IEEE 754 says so,
   but the prover doesn't know it, so that's only tested.
 - They take Stet's own libraries and threads as correct, and suppose that memory doesn't run out.
-- `stet add` reports 2 calls of `panic` and 48 guards, since it doesn't use these proofs. The ones that
-  aren't ruled out are in making a latitude, and in `Scaled`'s `to_float`, `log10` and printing.
+- `stet add` reports 3 calls of `panic`, 51 guards and a loop, since it doesn't use these proofs. The ones
+  that aren't ruled out are in making a latitude, and in `Scaled`'s `to_float`, `log10` and printing.
 
 ## What's checked on every call
 
