@@ -13,6 +13,7 @@ internal type Height = Int where -(1 << 61) <= it <= 1 << 61
 type Ratio = Scaled where it.mantissa >= 0 and -150 <= it.scale <= 0
 
 const radians_per_degree = Scaled.from_float(pi / 180.0)
+const degrees_per_radian = Scaled.from_float(180.0 / pi)
 
 fn ratio(x: F64) -> Ratio { Scaled.from_float(x) }
 
@@ -65,6 +66,29 @@ pub fn Latitude.mirrored(self) -> Latitude {
 }
 
 pub fn Latitude.is_pole(self) -> Bool { @parallel.cosine.is_zero() }
+
+// Returns -90 to 90, with north positive. It may differ from the angle that was given by rounding.
+pub fn Latitude.degrees(self) -> F64 {
+  (sine, cosine) = (@parallel.sine.to_float(), @parallel.cosine.to_float())
+
+  // These undo the three cases of `from_degrees`.
+  angle = if sine < 1e-100 {
+    @parallel.sine.times(degrees_per_radian).to_float()
+  } else if sine > cosine {
+    90.0 - cosine.atan2(sine).to_degrees()
+  } else {
+    sine.atan2(cosine).to_degrees()
+  }
+
+  if @is_south { -angle } else { angle }
+}
+
+// Returns -pi/2 to pi/2, with north positive. It may differ from the angle that was given by
+// rounding.
+pub fn Latitude.radians(self) -> F64 {
+  angle = @parallel.sine.to_float().atan2(@parallel.cosine.to_float())
+  if @is_south { -angle } else { angle }
+}
 
 // The height comes from the smaller of the two, whose square has the smaller error.
 fn Parallel.new(sine: Ratio, cosine: Ratio, is_pole: Bool) -> Parallel {

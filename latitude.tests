@@ -120,3 +120,33 @@ test "the height keeps all its bits near the equator and the poles" {
   distance = each(1.0, 1.3, 1.9).ldexp(each(-40..=4))
   expect has_exact_height(Latitude.from_degrees(each(distance, 90.0 - distance)).parallel)
 }
+
+test "the equator and the poles read back exactly" {
+  (degrees, radians) = each((0.0, 0.0), (90.0, pi / 2.0), (-90.0, -pi / 2.0))
+  expect Latitude.from_degrees(degrees).degrees() == degrees
+  expect Latitude.from_degrees(degrees).radians() == radians
+  expect Latitude.from_radians(radians).degrees() == degrees
+  expect Latitude.from_radians(radians).radians() == radians
+}
+
+test "the angles beside the equator and a pole don't read back as those" {
+  degrees = each(1.0, -1.0) * each(5e-324, 89.99999999999999)
+  expect Latitude.from_degrees(degrees).degrees() == degrees
+}
+
+fn reads_back(at: Latitude, degrees: F64, radians: F64) -> Bool {
+  (at.degrees() - degrees).abs() <= 6e-16 * degrees.abs()
+    and (at.radians() - radians).abs() <= 6e-16 * radians.abs()
+    and at.mirrored().degrees() == -at.degrees()
+    and at.mirrored().radians() == -at.radians()
+}
+
+test "an angle of any size reads back in both units" {
+  sign = each(1.0, -1.0)
+  ordinary = List.filled_by(9_000, i => F64(i) / 100.0)
+  for angle in ordinary + List.filled_by(1_000, bits => F64(1.3).ldexp(-bits)) {
+    (degrees, radians) = (sign * angle, (sign * angle).to_radians())
+    expect reads_back(Latitude.from_degrees(degrees), degrees, radians)
+    expect reads_back(Latitude.from_radians(radians), degrees, radians)
+  }
+}
