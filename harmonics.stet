@@ -4,6 +4,7 @@ pub module
 
 import ./coefficients
 import ./complex
+import ./grid
 import ./latitude
 import ./model
 import ./recurrence
@@ -13,6 +14,7 @@ import ./scaled
 
 pub type Coefficients = coefficients.Coefficients
 pub type Complex = complex.Complex
+pub type Grid = grid.Grid
 pub type Latitude = latitude.Latitude
 pub type Refusal = refusal.Refusal
 pub type Ring = rings.Ring

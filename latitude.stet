@@ -60,6 +60,12 @@ pub fn Latitude.from_radians(radians: F64) -> Latitude fails Refusal {
   Latitude { parallel, is_south: radians < 0.0 }
 }
 
+// Takes the sine and the cosine of a latitude that's in the north or on the equator, and isn't the
+// pole. Near the pole they have more digits than an angle would.
+internal fn Latitude.northern(sine: F64, cosine: F64) -> Latitude {
+  Latitude { parallel: Parallel.new(ratio(sine), ratio(cosine), false), is_south: false }
+}
+
 // Returns the latitude that's as far from the equator, on its other side.
 pub fn Latitude.mirrored(self) -> Latitude {
   Latitude { parallel: @parallel, is_south: not @is_south and not @parallel.sine.is_zero() }

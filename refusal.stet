@@ -3,6 +3,9 @@
 // Rounding errors grow with the degree, and have been measured up to this one.
 pub const max_degree = 100_000
 
+// The side of the largest HEALPix grid.
+internal const max_side = 65_536
+
 pub type Refusal =
   | degree_too_high(Int)
   | no_such_harmonic(Int, Int)
@@ -11,6 +14,7 @@ pub type Refusal =
   | coefficient_not_real(Int)
   | longitude_not_finite(Int)
   | overflow
+  | bad_side(Int)
 
 pub Refusal is Shown {
   fn text(self) -> Text {
@@ -24,6 +28,7 @@ pub Refusal is Shown {
       :coefficient_not_real(degree) => "the coefficient of degree {degree} and order 0 isn't real"
       :longitude_not_finite(index) => "the first longitude of ring {index} isn't finite"
       :overflow => "the coefficients are so large that a sum overflowed"
+      :bad_side(side) => "a HEALPix side has to be from 1 to {max_side}, and not {side}"
     }
   }
 }
