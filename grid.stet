@@ -1,12 +1,31 @@
 // Ready-made rings that cover the sky, with the weights that `analyse` needs.
 
 import math { pi }
+import ./gauss
 import ./latitude { Latitude }
-import ./refusal { Refusal, max_side }
+import ./refusal { Refusal, check_harmonic, max_side }
 import ./rings { Ring }
 
 // Rings from north to south, and for each one the area that one of its points stands for.
 pub data Grid { rings: List<Ring>, weights: List<F64> }
+
+// Returns degree + 1 rings, on which analysis undoes the evaluation of any pattern up to that
+// degree.
+pub fn Grid.gauss_legendre(degree: Int) -> Grid fails Refusal {
+  claim succeeds == (0 <= degree <= 100_000)
+  claim if fails reason { reason.suits(degree, 0) }
+  claim if succeeds { result.rings.size == degree + 1 and result.is_mirrored() }
+
+  check_harmonic(degree, 0)
+  count = degree + 1
+  north = List.filled_by((count + 1) / 2, index => {
+    node = gauss.node(count, index)
+    ring = Ring { latitude: Latitude.northern(node.sine, node.cosine), points: 2 * count }
+    (ring, node.weight * pi / F64(count))
+  })
+
+  Grid.from_north(north, count)
+}
 
 // Returns the 4 * side - 1 rings of a HEALPix map, whose points are in its RING order.
 pub fn Grid.healpix(side: Int) -> Grid fails Refusal {

@@ -59,7 +59,7 @@ fn equator_value(order: Degree) -> Scaled {
 }
 
 // Returns (2n choose n) / 4^n.
-fn central_binomial(n: Degree) -> F64 {
+internal fn central_binomial(n: Degree) -> F64 {
   claim 1e-30 <= result <= 1.0
 
   if n < 64 {
