@@ -1,4 +1,4 @@
-// Turns a ring's waves into its values, by fast Fourier transforms of any size.
+// Turns a ring's waves into its values and back, by fast Fourier transforms of any size.
 
 part proofs/fourier
 
@@ -66,6 +66,37 @@ internal fn RingPlan.values(self, waves: [Complex]) -> List<F64> {
 
   pairs = @transform.apply(packed)
   List.filled_by(@points, j => if j % 2 == 0 { pairs[j / 2].re } else { pairs[j / 2].im })
+}
+
+// Returns the sum over the points of value * e^(-i m longitude), for each m below the number of
+// points. The sums repeat from there on.
+internal fn RingPlan.spectrum(self, values: [F64]) -> List<Complex> {
+  require values.size == @points
+
+  claim never panics
+  claim result.size == @points
+
+  if @points % 2 == 1 {
+    return @transform.apply(values.map(re => Complex { re })).map(sum => sum.conjugate())
+  }
+
+  // One half-size transform does the even points and the odd ones, and its symmetry parts them.
+  half = @points / 2
+  packed = @transform.apply(List.filled_by(half, j => Complex {
+    re: values[2 * j],
+    im: values[2 * j + 1],
+  }))
+
+  var sums = List.filled(@points, Complex {})
+  for m, both in packed {
+    across = packed[if m == 0 { 0 } else { half - m }].conjugate()
+    even = (both + across) * 0.5
+    odd = (both - across) * Complex { im: -0.5 } * @turns[m]
+    sums[m] = (even + odd).conjugate()
+    sums[half + m] = (even - odd).conjugate()
+  }
+
+  sums
 }
 
 // Takes x to the sums over m of x[m] * e^(2 pi i m j / size).

@@ -38,3 +38,28 @@ test "opposite waves give exactly opposite values" {
   plan = RingPlan.new(each(1, 2, 15, 24, 64))
   expect plan.values(waves.map(wave => -wave)) == plan.values(waves).map(value => -value)
 }
+
+fn has_plain_spectrum(points: Size) -> Bool {
+  values = random_waves(points).map(wave => wave.re)
+  spectrum = RingPlan.new(points).spectrum(values)
+  spectrum.size == points and points.all_below(m => {
+    var error = spectrum[m]
+    for j, value in values {
+      error -= Complex.at_angle(-tau * F64(m * j % points) / F64(points)) * value
+    }
+
+    error.re.hypot(error.im) <= 2e-15 * math.sum_of(values, value => value.abs())
+  })
+}
+
+test "a ring's spectrum matches the plain sums" { expect has_plain_spectrum(each(1..=40)) }
+
+test "a large ring's spectrum matches the plain sums" {
+  expect has_plain_spectrum(each(512, 513, 514, 600, 1_009))
+}
+
+test "opposite values have exactly opposite spectra" {
+  plan = RingPlan.new(each(1, 2, 15, 24, 64))
+  values = random_waves(plan.points).map(wave => wave.re)
+  expect plan.spectrum(values.map(value => -value)) == plan.spectrum(values).map(sum => -sum)
+}
