@@ -1,0 +1,24 @@
+fn Wide.in_units_of(self, exponent: Int) -> Complex { @fraction.ldexp(@exponent - exponent) }
+
+test "wide numbers add as floats do, at any exponent" (a: i16, b: i16, shift: i8, exponent: i16) {
+  (x, y) = (Complex { re: F64(a), im: 0.1 }, Complex { re: 0.3, im: F64(b) }.ldexp(shift))
+  (wide_x, wide_y) = (Wide.new(x, exponent), Wide.new(y, exponent))
+  expect wide_x.plus(wide_y).in_units_of(exponent) == x + y
+  expect wide_x.plus(wide_y.negated()).in_units_of(exponent) == x - y
+}
+
+test "the smallest and largest floats keep their digits" {
+  value = Complex { im: each(5e-324, -F64.max_value()) }
+  expect Wide.new(value, 3_000).plus(zero).in_units_of(3_000) == value
+}
+
+test "a huge number that cancels leaves room for a tiny one" {
+  (huge, tiny) = (Wide.new(Complex { re: 3.0 }, 2_000), Wide.new(Complex { im: 5.0 }, -2_000))
+  expect huge.plus(huge.negated()).plus(tiny) == tiny
+  expect Wide.new(Complex {}, 2_000).plus(tiny) == tiny
+}
+
+test "a factor that's below every float counts in full" {
+  product = Wide.new(Complex { re: 3.0, im: -1.0 }, 0).times(Scaled.from_float(0.5, -140))
+  expect product.in_units_of(-1_120) == Complex { re: 1.5, im: -0.5 }
+}
