@@ -10,7 +10,7 @@ import ./recurrence { Step }
 import ./refusal { Degree, max_degree }
 import ./scaled { Scaled, band_top, scale_bits }
 
-const lanes = 16
+internal const lanes = 16
 const scale_factor = F64(1 << scale_bits)
 
 // A float below 2e-308 has too few digits to work with. So from the weights on, a ring is worked
@@ -129,7 +129,7 @@ simd fn sum_lanes(
 }
 
 // Each lane's two terms and its sums, laid out so that a field is a vector.
-data Rows {
+internal data Rows {
   previous: [Int; lanes] = [0; lanes],
   current: [Int; lanes] = [0; lanes],
   scale: [Int; lanes] = [0; lanes],
@@ -177,7 +177,7 @@ inline fn Rows.add(edit self, weight: Parts) {
 }
 
 // This is Terms.advance, in every lane.
-inline fn Rows.advance(edit self, step: Step, heights: [Height; lanes]) {
+internal inline fn Rows.advance(edit self, step: Step, heights: [Height; lanes]) {
   proved require every i in 0..lanes { @fits(i) and @scale[i].abs() <= 1 << 60 }
 
   claim every i in 0..lanes {

@@ -1,0 +1,33 @@
+import random
+import ./latitude { Latitude }
+import ./plain
+
+fn random_wave(edit rng: random.Rng) -> Complex { Complex { re: rng.normal(), im: rng.normal() } }
+
+test "an order's coefficients match the plain version" {
+  (order, size) = each((0, 1), (0, 2), (1, 3), (7, 40), (150, 301), (790, 1_500))
+  var rng = random.new(size), parallels = List<Parallel>(), waves = List<Waves>()
+  var expected = List.filled(size, Complex { re: 1.0 }), column = copy expected
+
+  // There's one full group of lanes, and part of another.
+  for angle in List.filled_by(19, i => 5.0 * F64(i)) {
+    (north, south) = (random_wave(edit rng), random_wave(edit rng))
+    parallels.push(Latitude.from_degrees(angle).parallel)
+    waves.push(Waves { north: Wide.new(north, -100), south: Wide.new(south, -100) })
+    for at, value in plain.harmonics_up_to(order + size - 1, order, angle) {
+      expected[at] += (if at % 2 == 0 { north + south } else { north - south }) * value
+    }
+  }
+
+  add_order(edit column, order, parallels, waves, 100)
+  for at, coefficient in column {
+    error = coefficient - expected[at]
+    expect error.re.hypot(error.im) <= 1e-14 * F64(order + size)
+  }
+}
+
+test "a power of two is exact, or else zero or infinite" {
+  for n in -1_022..=1_023 { expect power_of_two(n) == F64(1).ldexp(n) }
+  expect power_of_two(each(-1_023, Int.min_value())) == 0.0
+  expect power_of_two(each(1_024, Int.max_value())) == F64.infinity()
+}
