@@ -18,6 +18,16 @@ pub fn Coefficients.new() -> Coefficients {
   Coefficients { by_order: [] }
 }
 
+// Makes a pattern of what has been worked out, unless that overflowed.
+internal fn Coefficients.from_columns(take by_order: List<List<Complex>>) -> Coefficients
+    fails Refusal {
+  proved require by_order.size <= max_degree + 1
+  proved require every order, column in by_order { order + column.size <= max_degree + 1 }
+
+  if not by_order.all(column => column.all(value => value.is_finite())) { fail :overflow }
+  Coefficients { by_order }
+}
+
 // Sets the coefficient of one harmonic. A real pattern has no imaginary part at order 0.
 pub fn Coefficients.set(edit self, degree: Int, order: Int, re: F64, im: F64 = 0.0) fails Refusal {
   spec is_supported = 0 <= order <= degree <= max_degree

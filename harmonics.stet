@@ -2,6 +2,7 @@
 
 pub module
 
+import ./analysis { Harmonics }
 import ./coefficients
 import ./complex
 import ./grid
@@ -67,4 +68,21 @@ pub fn evaluate(pattern: Coefficients, around: [Ring]) -> List<List<F64>> fails 
   }
 
   rings.evaluate(pattern, around)
+}
+
+// Returns the pattern of a map, which has a weight and a row of values for each ring. Coefficient
+// a(l, m) is the sum, over every point, of weight * value * the conjugate of Y(l, m) there.
+//
+// It has the harmonics up to `degree`, from the lowest order to the highest, which is `degree` if
+// it's none. The others read as zero, and take no memory.
+pub fn analyse(
+  around: [Ring],
+  weights: [F64],
+  values: [List<F64>],
+  degree: Int,
+  lowest_order: Int = 0,
+  highest_order: Int? = none,
+) -> Coefficients fails Refusal {
+  wanted = Harmonics.new(degree, lowest_order, highest_order else degree)
+  analysis.analyse(around, weights, values, wanted)
 }

@@ -60,3 +60,17 @@ pub fn pattern_at(terms: [Term], latitude_degrees: F64, longitude: F64) -> F64 {
 
   sum
 }
+
+pub data Point { latitude_degrees: F64, longitude: F64, weight: F64, value: F64 }
+
+// Returns the real and imaginary parts of one coefficient of a map, a point at a time.
+pub fn coefficient_of(points: [Point], degree: Int, order: Int) -> (F64, F64) {
+  var re = 0.0, im = 0.0
+  for point in points {
+    harmonic = harmonics_up_to(degree, order, point.latitude_degrees)[degree - order]
+    re += point.weight * point.value * harmonic * (F64(order) * point.longitude).cos()
+    im -= point.weight * point.value * harmonic * (F64(order) * point.longitude).sin()
+  }
+
+  (re, im)
+}

@@ -15,6 +15,12 @@ pub type Refusal =
   | longitude_not_finite(Int)
   | overflow
   | bad_side(Int)
+  | orders_reversed(Int, Int)
+  | wrong_weight_count(Int, Int)
+  | wrong_row_count(Int, Int)
+  | wrong_row_length(Int)
+  | value_not_finite(Int)
+  | weight_not_finite(Int)
 
 pub Refusal is Shown {
   fn text(self) -> Text {
@@ -29,6 +35,15 @@ pub Refusal is Shown {
       :longitude_not_finite(index) => "the first longitude of ring {index} isn't finite"
       :overflow => "the coefficients are so large that a sum overflowed"
       :bad_side(side) => "a HEALPix side has to be from 1 to {max_side}, and not {side}"
+      :orders_reversed(lowest, highest) =>
+        "the lowest order, {lowest}, is above the highest, {highest}"
+      :wrong_weight_count(weights, rings) =>
+        "the number of weights, {weights}, isn't the number of rings, {rings}"
+      :wrong_row_count(rows, rings) =>
+        "the number of rows of values, {rows}, isn't the number of rings, {rings}"
+      :wrong_row_length(index) => "ring {index} doesn't have one value for each of its points"
+      :value_not_finite(index) => "a value on ring {index} isn't finite"
+      :weight_not_finite(index) => "the weight of ring {index} isn't finite"
     }
   }
 }

@@ -1,0 +1,188 @@
+// Turns a map back into coefficients. Each one is a sum over all the rings, so the order of its
+// terms decides its bits. That order comes only from what the rings hold, and never from how
+// they're listed, the degree and orders that are asked for, or the number of cores.
+
+import parallel as threads
+import ./coefficients { Coefficients }
+import ./complex { Complex }
+import ./fourier { RingPlan }
+import ./latitude { Parallel }
+import ./projection { LiftBits, Waves }
+import ./refusal { Degree, Refusal, check_harmonic }
+import ./rings { Ring, within_one_turn }
+import ./wide { Wide }
+
+// A batch shares each order's steps. Its size shows in the bits, so it can't follow the memory
+// that's free, as a batch of `evaluate` does. This many fit the limit with any number of orders.
+const parallels_per_batch = 512
+
+// A thread's job shares a plan among its rings of one size.
+const parallels_per_job = 8
+
+// A ring's largest value is scaled to this many bits for its transform. That leaves the most room
+// for its smallest, and enough for the sum of any number of points.
+const ring_bits = 960
+
+// A lane drops a term below 2^-960, rather than work with floats that have too few digits. With
+// this lift, no number of those could add up to the smallest float.
+const high_lift_bits = 176
+
+// The harmonics that are asked for.
+internal data Harmonics { degree: Degree, lowest_order: Degree, highest_order: Degree }
+  where lowest_order <= highest_order <= degree
+
+internal fn Harmonics.new(degree: Int, lowest_order: Int, highest_order: Int) -> Harmonics
+    fails Refusal {
+  check_harmonic(degree, lowest_order)
+  check_harmonic(degree, highest_order)
+  if lowest_order > highest_order { fail :orders_reversed(lowest_order, highest_order) }
+  Harmonics { degree, lowest_order, highest_order }
+}
+
+fn Harmonics.order_count(self) -> Size { @highest_order - @lowest_order + 1 }
+
+// One ring of a map.
+data Row { ring: Ring, weight: F64, values: [F64] } where values.size == ring.points
+
+internal fn analyse(
+  rings: [Ring],
+  weights: [F64],
+  values: [List<F64>],
+  wanted: Harmonics,
+) -> Coefficients fails Refusal {
+  check_map(rings, weights, values)
+  rows =
+    List.filled_by(rings.size, i => Row { ring: rings[i], weight: weights[i], values: values[i] })
+  Coefficients.from_columns(columns_for(in_fixed_order(rows), wanted))
+}
+
+fn check_map(rings: [Ring], weights: [F64], values: [List<F64>]) fails Refusal {
+  if weights.size != rings.size { fail :wrong_weight_count(weights.size, rings.size) }
+  if values.size != rings.size { fail :wrong_row_count(values.size, rings.size) }
+  for i, ring in rings {
+    if values[i].size != ring.points { fail :wrong_row_length(i) }
+    if not values[i].all(value => value.is_finite()) { fail :value_not_finite(i) }
+    if not weights[i].is_finite() { fail :weight_not_finite(i) }
+    if not ring.first_longitude_radians.is_finite() { fail :longitude_not_finite(i) }
+  }
+}
+
+// Leaves out the rows with no points, and sorts the rest. Two rows tie only if every bit is the
+// same.
+fn in_fixed_order(rows: [Row]) -> List<Row> {
+  var sorted = rows.filter(row => row.ring.points > 0)
+  sorted.sort_with((a, b) => a.is_before(b))
+  sorted
+}
+
+// The height comes first, which fills each vector with terms that grow alike.
+fn Row.is_before(self, other: Row) -> Bool {
+  if @key() != other.key() { return @key() < other.key() }
+
+  for j, value in @values {
+    if value.bits() != other.values[j].bits() { return value.bits() < other.values[j].bits() }
+  }
+
+  false
+}
+
+fn Row.key(self) -> ((Int, Int, Int, Int, Int), Bool, Int, u64, u64) {
+  Parallel { sine, cosine, height } = @ring.latitude.parallel
+  (
+    (height, sine.scale, sine.mantissa, cosine.scale, cosine.mantissa),
+    @ring.latitude.is_south,
+    @ring.points,
+    @ring.first_longitude_radians.bits(),
+    @weight.bits(),
+  )
+}
+
+// Returns a column of coefficients for each order up to the highest. Those below the lowest are
+// empty.
+fn columns_for(rows: [Row], wanted: Harmonics) -> List<List<Complex>> {
+  var columns = lifted_columns(rows, wanted, high_lift_bits)
+  for edit column in columns {
+    for edit coefficient in column { coefficient = coefficient.ldexp(-high_lift_bits) }
+  }
+
+  columns
+}
+
+// Returns those columns, 2^lift_bits times too large.
+fn lifted_columns(rows: [Row], wanted: Harmonics, lift_bits: LiftBits) -> List<List<Complex>> {
+  var columns = List.filled_by(wanted.highest_order + 1, order => {
+    List.filled(if order < wanted.lowest_order { 0 } else { wanted.degree - order + 1 }, Complex {})
+  })
+
+  by_parallel = rows.chunks_by(row => row.ring.latitude.parallel)
+  for batch in by_parallel.chunks(parallels_per_batch) {
+    add_batch(edit columns, batch, wanted, lift_bits)
+  }
+
+  columns
+}
+
+// A batch has a list of rows for each of its parallels.
+fn add_batch(
+  edit columns: [List<Complex>],
+  batch: [[Row]],
+  wanted: Harmonics,
+  lift_bits: LiftBits,
+) {
+  parallels = batch.map(same_parallel => same_parallel[0].ring.latitude.parallel)
+  jobs = threads.filled_by(batch.size.ceil_div(parallels_per_job), job => {
+    waves_of_job(batch.chunk_up_to(job, parallels_per_job), wanted)
+  })
+
+  columns.parallel_each((order, edit column) => {
+    if order < wanted.lowest_order { return }
+    waves = List.filled_by(batch.size, i => {
+      jobs[i / parallels_per_job][i % parallels_per_job][order - wanted.lowest_order]
+    })
+
+    projection.add_order(edit column, order, parallels, waves, lift_bits)
+  })
+}
+
+// Returns each parallel's waves, from the lowest order up.
+fn waves_of_job(job: [[Row]], wanted: Harmonics) -> List<List<Waves>> {
+  var all = List<List<Waves>>(), plan = RingPlan.new(job[0][0].ring.points)
+  for same_parallel in job {
+    var waves = List.filled(wanted.order_count(), Waves {})
+    for row in same_parallel {
+      if plan.points != row.ring.points { plan = RingPlan.new(row.ring.points) }
+      add_row(edit waves, row, plan, wanted.lowest_order)
+    }
+
+    all.push(waves)
+  }
+
+  all
+}
+
+// Adds one ring to its hemisphere's wave of each order.
+fn add_row(edit waves: [Waves], row: Row, plan: RingPlan, lowest_order: Degree) {
+  require plan.points == row.ring.points
+
+  var largest = 0.0
+  for value in row.values { largest = max(largest, value.abs()) }
+  shift = ring_bits - largest.frexp().1
+  spectrum = plan.spectrum(row.values.map(value => value.ldexp(shift)))
+
+  (weight, weight_bits) = row.weight.frexp()
+  longitude = within_one_turn(row.ring.first_longitude_radians)
+  for at, edit both in waves {
+    order = lowest_order + at
+    sum = spectrum[order % plan.points] * weight
+    turned = if order == 0 {
+      Complex { re: sum.re }
+    } else if longitude == 0.0 {
+      sum
+    } else {
+      sum * Complex.at_angle(-F64(order) * longitude)
+    }
+
+    edit wave = if row.ring.latitude.is_south { both.south } else { both.north }
+    wave = wave.plus(Wide.new(turned, weight_bits - shift))
+  }
+}
