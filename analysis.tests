@@ -131,3 +131,198 @@ test "a sum that overflows is refused" {
   sky.values[0].fill(1.7e308)
   expect sky.analysed(4) fails :overflow
 }
+
+fn all_bits(pattern: Coefficients) -> List<(u64, u64)> {
+  pattern.by_order.flatten().map(value => bits_of(value))
+}
+
+fn Sky.picked(self, picks: [Int]) -> Sky {
+  Sky {
+    rings: picks.map(i => @rings[i]),
+    weights: picks.map(i => @weights[i]),
+    values: picks.map(i => @values[i]),
+  }
+}
+
+test "all 24 orders of four rings give the same bits" {
+  var sky = Sky {}
+  for value in [1e16, 1.0, -1e16] { sky.add(20.0, 1.0, [value]) }
+  sky.add(-20.0, 1.0, [3.0])
+  var left: List<Int> = [0, 1, 2, 3]
+  picks = [left.remove(each(0..4)), left.remove(each(0..3)), left.remove(each(0..2)), left[0]]
+  expect all_bits(sky.picked(picks).analysed(3)) == all_bits(sky.analysed(3))
+}
+
+test "rings that differ in just one thing give the same bits in any order" (seed: u32) {
+  var rng = random.new(seed), sky = Sky {}
+  what = each("latitude", "hemisphere", "weight", "points", "last value", "longitude")
+  for i in 0..12 {
+    var degrees = 0.1, weight = 0.3, values: List<F64> = [0.7, -0.2], longitude = 0.9
+    match what {
+      // These latitudes all have one height.
+      "latitude" => degrees = 1e-12 * rng.float()
+      "hemisphere" => degrees = if i % 3 == 0 { 0.1 } else { -0.1 }
+      "weight" => weight = rng.normal()
+      "points" => values.grow_by(i, 0.1)
+      "last value" => values[1] = rng.normal()
+      else => longitude = rng.normal()
+    }
+
+    sky.add(degrees, weight, values, longitude)
+  }
+
+  var picks = List.filled_by(12, i => i)
+  rng.shuffle(edit picks)
+  expect all_bits(sky.picked(picks).analysed(3)) == all_bits(sky.analysed(3))
+}
+
+// The larger sky has enough parallels for two batches.
+test "a coefficient has the same bits in any order of rings, with any degree and orders" (
+  seed: u32,
+) {
+  var rng = random.new(seed)
+  sky = random_sky(edit rng, each(40, 2_000))
+  var picks = List.filled_by(sky.rings.size, i => i)
+  rng.shuffle(edit picks)
+  degree = rng.below(9)
+  highest = rng.below(degree + 1)
+  lowest = rng.below(highest + 1)
+  (whole, part) = (sky.analysed(9), sky.picked(picks).analysed(degree, lowest, highest))
+  for l in 0..=9 {
+    for m in 0..=l {
+      expected = if l <= degree and lowest <= m <= highest { whole.get(l, m) } else { Complex {} }
+      expect bits_of(part.get(l, m)) == bits_of(expected)
+    }
+  }
+}
+
+fn Sky.on(grid: Grid, pattern: Coefficients) -> Sky {
+  Sky { rings: grid.rings, weights: grid.weights, values: harmonics.evaluate(pattern, grid.rings) }
+}
+
+fn two_harmonics() -> Coefficients {
+  var pattern = Coefficients.new()
+  pattern.set(3, 1, 0.25, -1.0)
+  pattern.set(8, 0, 1.0)
+  pattern
+}
+
+fn is_within(found: Coefficients, expected: Coefficients, degree: Int, tolerance: F64) -> Bool {
+  (degree + 1).all_below(l => (l + 1).all_below(m => {
+    is_near(found.get(l, m) - expected.get(l, m), 0.0, 0.0, tolerance)
+  }))
+}
+
+test "two harmonics come back from Gauss-Legendre" {
+  back = Sky.on(Grid.gauss_legendre(8), two_harmonics()).analysed(8)
+  expect is_within(back, two_harmonics(), 8, 1e-13)
+  expect back.get(3, 0) == Complex {} and back.get(8, 1) == Complex {}
+}
+
+test "two harmonics come back roughly from HEALPix" {
+  back = Sky.on(Grid.healpix(4), two_harmonics()).analysed(8)
+  expect is_near(back.get(3, 1), 0.25098161796230532, -1.0039264718492213)
+  expect is_near(back.get(8, 0), 0.9438826692774861)
+    and is_near(back.get(0, 0), -0.0090963197679758)
+  expect back.get(3, 0) == Complex {} and back.get(8, 1) == Complex {}
+}
+
+// Every coefficient has the same size. Equal ones pile up at a pole, and alternating ones at the
+// equator, where the recurrence is least accurate.
+test "any pattern comes back from its Gauss-Legendre grid" {
+  (degree, size) = (each(0, 1, 2, 3, 4, 5, 16, 33, 64), each(1e-250, 1.0, 1e250))
+  shape = each("random", "equal", "alternating")
+  var rng = random.new(degree), pattern = Coefficients.new()
+  for l in 0..=degree {
+    for m in 0..=l {
+      angle = match shape {
+        "random" => tau * rng.float()
+        "equal" => 0.0
+        else => tau / 2.0 * F64((l + m) / 2 % 2)
+      }
+
+      value = if m == 0 { Complex { re: angle.cos().sign() } } else { Complex.at_angle(angle) }
+      pattern.set(l, m, value.re * size, value.im * size)
+    }
+  }
+
+  back = Sky.on(Grid.gauss_legendre(degree), pattern).analysed(degree)
+  expect is_within(back, pattern, degree, 1e-14 * F64(degree + 2).pow(1.5) * size)
+}
+
+// Returns a random map that's equal on mirrored rings, or opposite if the sign is negative.
+fn mirrored_sky(edit rng: random.Rng, grid: Grid, sign: F64) -> Sky {
+  var values = List<List<F64>>()
+  for i, ring in grid.rings {
+    across = grid.rings.size - 1 - i
+    var row = List<F64>()
+    for j in 0..ring.points {
+      is_own_opposite = across == i and sign < 0.0
+      row.push(
+        if across < i {
+          sign * values[across][j]
+        } else if is_own_opposite {
+          0.0
+        } else {
+          rng.normal()
+        }
+      )
+    }
+
+    values.push(row)
+  }
+
+  Sky { rings: grid.rings, weights: grid.weights, values }
+}
+
+fn has_only_parity(pattern: Coefficients, degree: Int, parity: Int) -> Bool {
+  (degree + 1).all_below(l => (l + 1).all_below(m => {
+    (l + m) % 2 == parity or pattern.get(l, m) == Complex {}
+  }))
+}
+
+test "a mirrored map has exactly nothing of the other parity" (seed: u32) {
+  var rng = random.new(seed)
+  grid = if each(true, false) {
+    Grid.gauss_legendre(1 + rng.below(20))
+  } else {
+    Grid.healpix(1 + rng.below(7))
+  }
+
+  (sign, parity) = each((1.0, 0), (-1.0, 1))
+  pattern = mirrored_sky(edit rng, grid, sign).analysed(24)
+  expect has_only_parity(pattern, 24, parity) and pattern.get(parity, 0) != Complex {}
+}
+
+fn one_point(degrees: F64, weight: F64, value: F64) -> Sky {
+  var sky = Sky {}
+  sky.add(degrees, weight, [value])
+  sky
+}
+
+test "a harmonic that starts at 7e-14621 counts in full" {
+  pattern = one_point(71.0, 1.0, 1.0).analysed(100_000, 30_000, 30_000)
+  expect is_near(pattern.get(100_000, 30_000), -0.604547985655, 0.0, 1e-9)
+  expect pattern.get(30_000, 30_000) == Complex {}
+  expect pattern.by_order.sum(column => column.size) == 70_001
+}
+
+test "a large value brings out a harmonic that's below every float" {
+  coefficient = one_point(71.0, 1.0, 1e280).analysed(1_000, 1_000).get(1_000, 1_000)
+  expect is_near(coefficient / 7.3896123339429e-208, 1.0, 0.0, 1e-11)
+}
+
+// Each ring gives a fiftieth of the smallest float, and each batch about ten.
+test "terms that are each below every float add up" {
+  var sky = Sky {}
+  for i in 0..2_000 { sky.add(F64(i) / 25.0, 0.0625, [5e-324]) }
+  expect sky.analysed(0).get(0, 0).re == 5e-324 * (125.0 / (2.0 * tau).sqrt()).round()
+}
+
+test "a huge ring doesn't hide a tiny one, in a coefficient that it adds nothing to" {
+  tiny = one_point(30.0, 1.0, 1e-300)
+  var sky = copy tiny
+  sky.add(each(30.0, -30.0, 50.0), 1e200, [1e200, 1e200, 1e200, 1e200])
+  sky.add(90.0, 1e300, [1e300])
+  expect all_bits(sky.analysed(5, 1, 3)) == all_bits(tiny.analysed(5, 1, 3))
+}
