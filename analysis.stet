@@ -27,6 +27,9 @@ const ring_bits = 960
 // this lift, no number of those could add up to the smallest float.
 const high_lift_bits = 176
 
+// That lift overflows from about 1e250. With this one, only a sum that's beyond the floats does.
+const low_lift_bits = -64
+
 // The harmonics that are asked for.
 internal data Harmonics { degree: Degree, lowest_order: Degree, highest_order: Degree }
   where lowest_order <= highest_order <= degree
@@ -101,14 +104,32 @@ fn Row.key(self) -> ((Int, Int, Int, Int, Int), Bool, Int, u64, u64) {
 // empty.
 fn columns_for(rows: [Row], wanted: Harmonics) -> List<List<Complex>> {
   var columns = lifted_columns(rows, wanted, high_lift_bits)
-  for edit column in columns {
-    for edit coefficient in column { coefficient = coefficient.ldexp(-high_lift_bits) }
+  if columns.all(column => column.all(sum => sum.is_finite())) {
+    for edit column in columns {
+      for edit sum in column { sum = sum.ldexp(-high_lift_bits) }
+    }
+
+    return columns
+  }
+
+  // A map this large is summed again. Its small coefficients still come from the first sums.
+  lower = lifted_columns(rows, wanted, low_lift_bits)
+  for order, edit column in columns {
+    for at, edit sum in column {
+      low = lower[order][at]
+      sum = Complex { re: unlifted(sum.re, low.re), im: unlifted(sum.im, low.im) }
+    }
   }
 
   columns
 }
 
-// Returns those columns, 2^lift_bits times too large.
+// Takes a sum with each lift. An overflow never goes away, so one that's finite is right.
+fn unlifted(high: F64, low: F64) -> F64 {
+  if high.is_finite() { high.ldexp(-high_lift_bits) } else { low.ldexp(-low_lift_bits) }
+}
+
+// Returns the columns, 2^lift_bits times too large.
 fn lifted_columns(rows: [Row], wanted: Harmonics, lift_bits: LiftBits) -> List<List<Complex>> {
   var columns = List.filled_by(wanted.highest_order + 1, order => {
     List.filled(if order < wanted.lowest_order { 0 } else { wanted.degree - order + 1 }, Complex {})

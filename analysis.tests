@@ -326,3 +326,47 @@ test "a huge ring doesn't hide a tiny one, in a coefficient that it adds nothing
   sky.add(90.0, 1e300, [1e300])
   expect all_bits(sky.analysed(5, 1, 3)) == all_bits(tiny.analysed(5, 1, 3))
 }
+
+test "a coefficient has the same bits, whether or not others are huge" {
+  sky = one_point(71.0, 1.0, 1e280)
+  (all, one) = (sky.analysed(1_250), sky.analysed(1_220, 1_220))
+  expect all.get(0, 0).re > 1e279 and 0.0 < one.get(1_220, 1_220).re < 1e-310
+  expect bits_of(all.get(1_220, 1_220)) == bits_of(one.get(1_220, 1_220))
+}
+
+test "both grids accept values of 1e280, even at the highest degree" {
+  grid = each(Grid.gauss_legendre(0), Grid.gauss_legendre(5), Grid.healpix(1), Grid.healpix(3))
+  values = grid.rings.map(ring => List.filled(ring.points, 1e280))
+  pattern = Sky { rings: grid.rings, weights: grid.weights, values }.analysed(100_000, 0, 0)
+  expect is_near(pattern.get(0, 0) / 1e280, (2.0 * tau).sqrt())
+}
+
+// Coefficients are in proportion to the weights and the values. These are small whole numbers, so
+// they stay exact when they're multiplied by any power of two from the smallest float up.
+test "at any size, a coefficient is rounded only once, and refused only if it doesn't fit" (
+  seed: u32,
+) {
+  var rng = random.new(seed), sky = Sky {}
+  for _ in 0..=rng.below(20) {
+    var values = List<F64>()
+    for _ in 0..=rng.below(9) { values.push(F64(rng.below(15) - 7)) }
+    sky.add(120.0 * rng.float() - 60.0, F64(rng.below(15) - 7), values, rng.normal())
+  }
+
+  // The smallest floats, the largest, where the high lift overflows, and anywhere.
+  bits = each(-1_090, 990, 820, rng.below(4_000) - 2_100) + rng.below(40)
+  (least, most) = (max(-1_074, bits - 1_020), min(1_020, bits + 1_074))
+  weight_bits = least + rng.below(most - least + 1)
+  magnified = Sky {
+    rings: sky.rings,
+    weights: sky.weights.map(weight => weight.ldexp(weight_bits)),
+    values: sky.values.map(row => row.map(value => value.ldexp(bits - weight_bits))),
+  }
+
+  expected = sky.analysed(7).by_order.flatten().map(value => value.ldexp(bits))
+  if expected.all(value => value.is_finite()) {
+    expect magnified.analysed(7).by_order.flatten() == expected
+  } else {
+    expect magnified.analysed(7) fails :overflow
+  }
+}
