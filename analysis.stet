@@ -52,8 +52,34 @@ internal fn analyse(
   weights: [F64],
   values: [List<F64>],
   wanted: Harmonics,
+  refinements: Int,
 ) -> Coefficients fails Refusal {
+  if refinements < 0 { fail :negative_refinements(refinements) }
   check_map(rings, weights, values)
+
+  var pattern = pattern_of(rings, weights, values, wanted)
+  for _ in 0..refinements {
+    correction = pattern_of(rings, weights, remainder(rings, values, pattern), wanted)
+    pattern = pattern.plus(correction)
+  }
+
+  pattern
+}
+
+// Returns what's left of a map once a pattern is taken from it.
+fn remainder(around: [Ring], values: [List<F64>], pattern: Coefficients) -> List<List<F64>>
+    fails Refusal {
+  var left = rings.evaluate(pattern, around)
+  for i, edit row in left {
+    for j, edit value in row { value = values[i][j] - value }
+    if not row.all(value => value.is_finite()) { fail :overflow }
+  }
+
+  left
+}
+
+fn pattern_of(rings: [Ring], weights: [F64], values: [List<F64>], wanted: Harmonics) -> Coefficients
+    fails Refusal {
   rows =
     List.filled_by(rings.size, i => Row { ring: rings[i], weight: weights[i], values: values[i] })
   Coefficients.from_columns(columns_for(in_fixed_order(rows), wanted))

@@ -12,8 +12,14 @@ fn Sky.add(edit self, degrees: F64, weight: F64, values: [F64], longitude: F64 =
   @values.push(copy values)
 }
 
-fn Sky.analysed(self, degree: Int, lowest: Int = 0, highest: Int? = none) -> Coefficients {
-  harmonics.analyse(@rings, @weights, @values, degree, lowest, highest)
+fn Sky.analysed(
+  self,
+  degree: Int,
+  lowest: Int = 0,
+  highest: Int? = none,
+  refinements: Int = 0,
+) -> Coefficients {
+  harmonics.analyse(@rings, @weights, @values, degree, lowest, highest, refinements)
 }
 
 fn is_near(value: Complex, re: F64, im: F64 = 0.0, tolerance: F64 = 1e-13) -> Bool {
@@ -290,7 +296,7 @@ test "a mirrored map has exactly nothing of the other parity" (seed: u32) {
   }
 
   (sign, parity) = each((1.0, 0), (-1.0, 1))
-  pattern = mirrored_sky(edit rng, grid, sign).analysed(24)
+  pattern = mirrored_sky(edit rng, grid, sign).analysed(24, refinements: each(0, 2))
   expect has_only_parity(pattern, 24, parity) and pattern.get(parity, 0) != Complex {}
 }
 
@@ -369,4 +375,57 @@ test "at any size, a coefficient is rounded only once, and refused only if it do
   } else {
     expect magnified.analysed(7) fails :overflow
   }
+}
+
+test "three refinements bring two harmonics closer on HEALPix" {
+  back = Sky.on(Grid.healpix(4), two_harmonics()).analysed(8, refinements: 3)
+  expect is_near(back.get(3, 1), 0.24999998106648541, -0.99999992426594163)
+  expect is_near(back.get(8, 0), 0.99967523492432224)
+    and is_near(back.get(0, 0), -0.0000701036902821)
+  expect back.get(3, 0) == Complex {} and back.get(8, 1) == Complex {}
+}
+
+test "a refinement adds the analysis of what's left, in any order of rings" (seed: u32) {
+  var rng = random.new(seed)
+  sky = random_sky(edit rng, rng.below(30))
+  (lowest, highest, count) = (rng.below(3), 2 + rng.below(4), rng.below(3))
+  var expected = sky.analysed(5, lowest, highest, count)
+  fitted = harmonics.evaluate(expected, sky.rings)
+  left = List.filled_by(fitted.size, i => {
+    List.filled_by(fitted[i].size, j => sky.values[i][j] - fitted[i][j])
+  })
+
+  correction = Sky { ..sky, values: left }.analysed(5, lowest, highest)
+  for m in lowest..=highest {
+    for l in m..=5 {
+      sum = expected.get(l, m) + correction.get(l, m)
+      expected.set(l, m, sum.re, sum.im)
+    }
+  }
+
+  var picks = List.filled_by(sky.rings.size, i => i)
+  rng.shuffle(edit picks)
+  refined = sky.picked(picks).analysed(5, lowest, highest, count + 1)
+  expect all_bits(refined) == all_bits(expected)
+  expect refined.get(5, 0).im == 0.0
+}
+
+test "negative refinements are refused" {
+  expect own_rings().analysed(4, refinements: -1) fails :negative_refinements(-1)
+}
+
+// The first two overflow in evaluating the pattern, and the last in analysing what's left.
+test "a refinement that overflows is refused" {
+  (weight, value) = each((1e150, 1e150), (-1e-12, F64.max_value()), (1e200, 1.0))
+  sky = one_point(20.0, weight, value)
+  expect sky.analysed(0) succeeds
+  expect sky.analysed(0, refinements: 1) fails :overflow
+}
+
+// The second ring has no weight, so it's only what's left of it that's too large.
+test "what's left of a map is refused if it overflows" {
+  var sky = one_point(0.0, 1.0, -1e288)
+  sky.add(0.0, 0.0, [F64.max_value()])
+  expect harmonics.evaluate(sky.analysed(400), sky.rings) succeeds
+  expect sky.analysed(400, refinements: 1) fails :overflow
 }

@@ -28,6 +28,16 @@ internal fn Coefficients.from_columns(take by_order: List<List<Complex>>) -> Coe
   Coefficients { by_order }
 }
 
+// Adds a pattern that stores the same harmonics.
+internal fn Coefficients.plus(take self, other: Coefficients) -> Coefficients fails Refusal {
+  var by_order = take @by_order
+  for order, edit column in by_order {
+    for at, edit value in column { value += other.by_order[order][at] }
+  }
+
+  Coefficients.from_columns(by_order)
+}
+
 // Sets the coefficient of one harmonic. A real pattern has no imaginary part at order 0.
 pub fn Coefficients.set(edit self, degree: Int, order: Int, re: F64, im: F64 = 0.0) fails Refusal {
   spec is_supported = 0 <= order <= degree <= max_degree

@@ -74,7 +74,10 @@ pub fn evaluate(pattern: Coefficients, around: [Ring]) -> List<List<F64>> fails 
 // a(l, m) is the sum, over every point, of weight * value * the conjugate of Y(l, m) there.
 //
 // It has the harmonics up to `degree`, from the lowest order to the highest, which is `degree` if
-// it's none. The others read as zero, and take no memory.
+// it's none. The others read as zero, and take next to no memory.
+//
+// A refinement evaluates the pattern so far, analyses what that leaves of the map, and adds the
+// result. A few of them make up for most of the error in a HEALPix grid's sums.
 pub fn analyse(
   around: [Ring],
   weights: [F64],
@@ -82,7 +85,8 @@ pub fn analyse(
   degree: Int,
   lowest_order: Int = 0,
   highest_order: Int? = none,
+  refinements: Int = 0,
 ) -> Coefficients fails Refusal {
   wanted = Harmonics.new(degree, lowest_order, highest_order else degree)
-  analysis.analyse(around, weights, values, wanted)
+  analysis.analyse(around, weights, values, wanted, refinements)
 }

@@ -16,6 +16,7 @@ pub type Refusal =
   | overflow
   | bad_side(Int)
   | orders_reversed(Int, Int)
+  | negative_refinements(Int)
   | wrong_weight_count(Int, Int)
   | wrong_row_count(Int, Int)
   | wrong_row_length(Int)
@@ -37,6 +38,7 @@ pub Refusal is Shown {
       :bad_side(side) => "a HEALPix side has to be from 1 to {max_side}, and not {side}"
       :orders_reversed(lowest, highest) =>
         "the lowest order, {lowest}, is above the highest, {highest}"
+      :negative_refinements(count) => "the number of refinements, {count}, is negative"
       :wrong_weight_count(weights, rings) =>
         "the number of weights, {weights}, isn't the number of rings, {rings}"
       :wrong_row_count(rows, rings) =>
