@@ -1,7 +1,6 @@
 // Times a whole sky of random coefficients. It takes the highest degree, which is 2,048 by default.
 
-import harmonics { Coefficients, Latitude, Ring }
-import math { pi }
+import harmonics { Coefficients, Grid, Latitude, Ring }
 import random
 
 fn main() -> u8 {
@@ -13,8 +12,9 @@ fn main() -> u8 {
 
   if degree is some(highest) and highest >= 2 {
     sky = random_sky(highest)
-    time("equal angles", sky, equal_angle_rings(highest))
-    time("HEALPix", sky, healpix_rings(highest / 2))
+    _ = time_evaluation("equal angles", sky, equal_angle_rings(highest))
+    time_both_ways("HEALPix", sky, highest, Grid.healpix(highest / 2))
+    time_both_ways("Gauss-Legendre", sky, highest, Grid.gauss_legendre(highest))
     return 0
   }
 
@@ -22,21 +22,41 @@ fn main() -> u8 {
   2
 }
 
-fn time(name: Str, sky: Coefficients, rings: [Ring]) {
+fn time_evaluation(name: Str, sky: Coefficients, rings: [Ring]) -> List<List<F64>> {
   start = Clock.monotonic()
   values = harmonics.evaluate(sky, rings)
   seconds = (Clock.monotonic() - start).float_seconds()
 
-  // The checksum shows whether two builds, or two machines, give the same bits.
   var checksum: u64 = 0
   for ring in values {
-    for value in ring {
-      checksum = (checksum.rotate_left(5) ^ value.bits()) *% 0x100_0000_01b3
-    }
+    for value in ring { checksum = mixed(checksum, value) }
   }
 
   points = values.sum(ring => ring.size).with_commas()
   Console.print("{name}: {points} points in {seconds.to_fixed(3)} s, checksum {checksum.hex(16)}")
+  values
+}
+
+fn time_both_ways(name: Str, sky: Coefficients, highest: Int, grid: Grid) {
+  values = time_evaluation(name, sky, grid.rings)
+  start = Clock.monotonic()
+  back = harmonics.analyse(grid.rings, grid.weights, values, highest)
+  seconds = (Clock.monotonic() - start).float_seconds()
+
+  var checksum: u64 = 0
+  for order in 0..=highest {
+    for degree in order..=highest {
+      coefficient = back.get(degree, order)
+      checksum = mixed(mixed(checksum, coefficient.re), coefficient.im)
+    }
+  }
+
+  Console.print("{name}: analysed in {seconds.to_fixed(3)} s, checksum {checksum.hex(16)}")
+}
+
+// A checksum shows whether two builds, or two machines, give the same bits.
+fn mixed(checksum: u64, value: F64) -> u64 {
+  (checksum.rotate_left(5) ^ value.bits()) *% 0x100_0000_01b3
 }
 
 fn random_sky(highest: Int) -> Coefficients {
@@ -55,22 +75,4 @@ fn equal_angle_rings(count: Int) -> List<Ring> {
     latitude = Latitude.from_degrees(90.0 * F64(count - 1 - 2 * i) / F64(count))
     Ring { latitude, points: 2 * count }
   })
-}
-
-// The rings of the grid that most sky maps use, north first and then their mirror images.
-fn healpix_rings(side: Int) -> List<Ring> {
-  north = List.filled_by(2 * side, index => {
-    i = index + 1
-    fraction = F64(i) / F64(side)
-    sine = if i < side { 1.0 - fraction * fraction / 3.0 } else { (4.0 - 2.0 * fraction) / 3.0 }
-    points = 4 * min(i, side)
-    is_shifted = i < side or (i - side) % 2 == 0
-    Ring {
-      latitude: Latitude.from_radians(sine.asin()),
-      points,
-      first_longitude_radians: if is_shifted { pi / F64(points) } else { 0.0 },
-    }
-  })
-
-  north + north[..north.size - 1].map(ring => Ring { ..ring, latitude: ring.latitude.mirrored() })
 }
