@@ -28,7 +28,7 @@ internal fn add_order(
   require 0 < column.size <= max_degree + 1 - order, waves.size == parallels.size
 
   steps = recurrence.steps_up_to(order + column.size - 1, order)
-  var sums = List.filled(steps.size, Parts { even: Complex {}, odd: Complex {} })
+  var running = List.filled(steps.size, RunningParts {})
   for first in 0..parallels.size by lanes {
     // Spare lanes stay at zero. So does a pole's above order 0, however large its waves are.
     var rows = Rows {}, heights: [Height; lanes] = [0; lanes], even = Factors {}, odd = Factors {}
@@ -46,10 +46,11 @@ internal fn add_order(
       odd.set(lane, north.plus(south.negated()).times(parallel.sine), lift_bits)
     }
 
-    add_lanes(edit sums, steps, rows, heights, even, odd)
+    add_lanes(edit running, steps, rows, heights, even, odd)
   }
 
   // Term k is part of three harmonics, as Step describes.
+  sums = running.map(parts => Parts { even: parts.even.total(), odd: parts.odd.total() })
   for at, edit coefficient in column {
     k = at / 2
     coefficient += if at % 2 == 1 {
@@ -76,8 +77,15 @@ fn Factors.set(edit self, lane: Int, wave: Wide, lift_bits: LiftBits) {
   @exponent[lane] = wave.exponent + lift_bits
 }
 
+// Adding across a vector is slow, so a term's sum stays in this many pieces until every parallel is
+// in. It's the same number for vectors of any width, and so the bits are too.
+const half = lanes / 2
+
+data Running { re: [F64; half] = [0.0; half], im: [F64; half] = [0.0; half] }
+data RunningParts { even: Running = Running {}, odd: Running = Running {} }
+
 simd fn add_lanes(
-  edit sums: [Parts],
+  edit sums: [RunningParts],
   steps: [Step],
   start: Rows,
   heights: [Height; lanes],
@@ -89,35 +97,37 @@ simd fn add_lanes(
   // Only the terms of the rows are used, and not their sums.
   var rows = start
   for k, step in steps {
-    sums[k].even += even.sum_with(rows)
-    sums[k].odd += odd.sum_with(rows)
+    // The next step waits on this one, so it goes first and the sums fill the gaps.
+    (terms, scales) = (rows.current, rows.scale)
     rows.advance(step, heights)
+    sums[k].even.add(even, terms, scales)
+    sums[k].odd.add(odd, terms, scales)
   }
 }
 
-// Returns the sum over the lanes of term times factor. Their exponents are joined before either is
-// a float, so a tiny term counts in full if its factor is large.
-inline fn Factors.sum_with(self, rows: Rows) -> Complex {
+// Adds each lane's term times its factor. Their exponents are joined before either is a float, so a
+// tiny term counts in full if its factor is large.
+inline fn Running.add(edit self, factors: Factors, terms: [Int; lanes], scales: [Int; lanes]) {
   var re = [0.0; lanes], im = [0.0; lanes]
   for lane in 0..lanes {
-    unit = power_of_two(@exponent[lane] +% rows.scale[lane] *% scale_bits)
-    term = F64(rows.current[lane]) * unit
-    re[lane] = term * @re[lane]
-    im[lane] = term * @im[lane]
+    term = F64(terms[lane]) * power_of_two(factors.exponent[lane] +% scales[lane] *% scale_bits)
+    re[lane] = term * factors.re[lane]
+    im[lane] = term * factors.im[lane]
   }
 
-  Complex { re: total(re), im: total(im) }
+  for i in 0..half {
+    @re[i] += re[i] + re[i + half]
+    @im[i] += im[i] + im[i + half]
+  }
+}
+
+fn Running.total(self) -> Complex {
+  var sum = Complex {}
+  for i in 0..half { sum += Complex { re: @re[i], im: @im[i] } }
+  sum
 }
 
 // Returns 2^n. Outside the normal floats, that's zero or infinity.
 inline fn power_of_two(n: Int) -> F64 {
   F64.from_bits(u64.wrap(n.clamp(-1_023, 1_024) + 1_023) << 52)
-}
-
-// Adds halves, which vectors of any width can do in the same order.
-inline fn total(row: [F64; lanes]) -> F64 {
-  var eight = [0.0; 8], four = [0.0; 4]
-  for i in 0..8 { eight[i] = row[i] + row[i + 8] }
-  for i in 0..4 { four[i] = eight[i] + eight[i + 4] }
-  (four[0] + four[2]) + (four[1] + four[3])
 }
