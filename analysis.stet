@@ -44,8 +44,16 @@ internal fn Harmonics.new(degree: Int, lowest_order: Int, highest_order: Int) ->
 
 fn Harmonics.order_count(self) -> Size { @highest_order - @lowest_order + 1 }
 
+// True if the columns have a place for each of the harmonics, and for no other.
+internal spec fn Harmonics.fill(self, columns: [List<Complex>]) -> Bool {
+  columns.size == @highest_order + 1 and every order, column in columns {
+    column.size == if order < @lowest_order { 0 } else { @degree - order + 1 }
+  }
+}
+
 // One ring of a map.
-data Row { ring: Ring, weight: F64, values: [F64] } where values.size == ring.points
+internal data Row { ring: Ring, weight: F64, values: [F64] }
+  where values.size == ring.points, ring.first_longitude_radians.is_finite()
 
 internal fn analyse(
   rings: [Ring],
@@ -54,38 +62,61 @@ internal fn analyse(
   wanted: Harmonics,
   refinements: Int,
 ) -> Coefficients fails Refusal {
+  claim terminates
+  claim never panics
+  claim (refinements >= 0 and is_map(rings, weights, values)) == (succeeds or fails :overflow)
+  claim if succeeds { wanted.fill(result.by_order) and result.is_finite() }
+  claim if fails reason {
+    if refinements < 0 {
+      reason is :negative_refinements(count) and count == refinements
+    } else {
+      reason is :overflow or is_fault(reason, rings, weights, values)
+    }
+  }
+
   if refinements < 0 { fail :negative_refinements(refinements) }
   check_map(rings, weights, values)
 
-  var pattern = pattern_of(rings, weights, values, wanted)
-  for _ in 0..refinements {
-    correction = pattern_of(rings, weights, remainder(rings, values, pattern), wanted)
-    pattern = pattern.plus(correction)
-  }
-
-  pattern
+  // Nothing after this sees the order that the rings came in.
+  refined(in_fixed_order(rows_of(rings, weights, values)), wanted, refinements)
 }
 
-// Returns what's left of a map once a pattern is taken from it.
-fn remainder(around: [Ring], values: [List<F64>], pattern: Coefficients) -> List<List<F64>>
-    fails Refusal {
-  var left = rings.evaluate(pattern, around)
-  for i, edit row in left {
-    for j, edit value in row { value = values[i][j] - value }
-    if not row.all(value => value.is_finite()) { fail :overflow }
+internal spec fn is_map(rings: [Ring], weights: [F64], values: [List<F64>]) -> Bool {
+  weights.size == rings.size and values.size == rings.size and every i, ring in rings {
+    values[i].size == ring.points
+      and weights[i].is_finite()
+      and ring.first_longitude_radians.is_finite()
+      and every value in values[i] { value.is_finite() }
   }
-
-  left
 }
 
-fn pattern_of(rings: [Ring], weights: [F64], values: [List<F64>], wanted: Harmonics) -> Coefficients
-    fails Refusal {
-  rows =
-    List.filled_by(rings.size, i => Row { ring: rings[i], weight: weights[i], values: values[i] })
-  Coefficients.from_columns(columns_for(in_fixed_order(rows), wanted))
+// True if the map has the fault that a refusal names, on the ring that it names.
+internal spec fn is_fault(
+  reason: Refusal,
+  rings: [Ring],
+  weights: [F64],
+  values: [List<F64>],
+) -> Bool {
+  match reason {
+    :wrong_weight_count(given, needed) =>
+      given == weights.size and needed == rings.size and given != needed
+    :wrong_row_count(given, needed) =>
+      given == values.size and needed == rings.size and given != needed
+    :wrong_row_length(i) =>
+      0 <= i < min(rings.size, values.size) and values[i].size != rings[i].points
+    :value_not_finite(i) => 0 <= i < values.size
+      and any value in values[i] { not value.is_finite() }
+    :weight_not_finite(i) => 0 <= i < weights.size and not weights[i].is_finite()
+    :longitude_not_finite(i) =>
+      0 <= i < rings.size and not rings[i].first_longitude_radians.is_finite()
+    else => false
+  }
 }
 
 fn check_map(rings: [Ring], weights: [F64], values: [List<F64>]) fails Refusal {
+  claim succeeds == is_map(rings, weights, values)
+  claim if fails reason { is_fault(reason, rings, weights, values) }
+
   if weights.size != rings.size { fail :wrong_weight_count(weights.size, rings.size) }
   if values.size != rings.size { fail :wrong_row_count(values.size, rings.size) }
   for i, ring in rings {
@@ -96,10 +127,18 @@ fn check_map(rings: [Ring], weights: [F64], values: [List<F64>]) fails Refusal {
   }
 }
 
-// Leaves out the rows with no points, and sorts the rest. Two rows tie only if every bit is the
-// same.
-fn in_fixed_order(rows: [Row]) -> List<Row> {
-  var sorted = rows.filter(row => row.ring.points > 0)
+// Returns a row for each ring that has points.
+internal fn rows_of(rings: [Ring], weights: [F64], values: [List<F64>]) -> List<Row> {
+  proved require is_map(rings, weights, values)
+
+  List
+    .filled_by(rings.size, i => Row { ring: rings[i], weight: weights[i], values: values[i] })
+    .filter(row => row.ring.points > 0)
+}
+
+// Two rows tie only if every bit is the same.
+fn in_fixed_order(take rows: List<Row>) -> List<Row> {
+  var sorted = rows
   sorted.sort_with((a, b) => a.is_before(b))
   sorted
 }
@@ -126,9 +165,47 @@ fn Row.key(self) -> ((Int, Int, Int, Int, Int), Bool, Int, u64, u64) {
   )
 }
 
+fn refined(rows: [Row], wanted: Harmonics, refinements: Int) -> Coefficients fails Refusal {
+  proved require every row in rows { row.ring.points > 0 }
+
+  claim succeeds or fails :overflow
+  claim if succeeds { wanted.fill(result.by_order) and result.is_finite() }
+
+  var pattern = Coefficients.from_columns(columns_for(rows, wanted))
+  for _ in 0..refinements {
+    invariant wanted.fill(pattern.by_order) and pattern.is_finite()
+
+    left = remainder(rows, pattern)
+    left_rows = List.filled_by(rows.size, i => Row { ..rows[i], values: left[i] })
+    pattern = pattern.plus(columns_for(in_fixed_order(left_rows), wanted))
+  }
+
+  pattern
+}
+
+// Returns what's left of each row once a pattern is taken from it.
+fn remainder(rows: [Row], pattern: Coefficients) -> List<List<F64>> fails Refusal {
+  claim succeeds or fails :overflow
+  claim if succeeds {
+    result.size == rows.size and every i, row in rows { result[i].size == row.values.size }
+  }
+
+  var left = rings.evaluate(pattern, rows.map(row => row.ring))
+  for i, edit values in left {
+    for j, edit value in values { value = rows[i].values[j] - value }
+  }
+
+  if not left.all(values => values.all(value => value.is_finite())) { fail :overflow }
+  left
+}
+
 // Returns a column of coefficients for each order up to the highest. Those below the lowest are
 // empty.
 fn columns_for(rows: [Row], wanted: Harmonics) -> List<List<Complex>> {
+  proved require every row in rows { row.ring.points > 0 }
+
+  claim wanted.fill(result)
+
   var columns = lifted_columns(rows, wanted, high_lift_bits)
   if columns.all(column => column.all(sum => sum.is_finite())) {
     for edit column in columns {
@@ -157,29 +234,72 @@ fn unlifted(high: F64, low: F64) -> F64 {
 
 // Returns the columns, 2^lift_bits times too large.
 fn lifted_columns(rows: [Row], wanted: Harmonics, lift_bits: LiftBits) -> List<List<Complex>> {
+  proved require every row in rows { row.ring.points > 0 }
+
+  claim wanted.fill(result)
+
   var columns = List.filled_by(wanted.highest_order + 1, order => {
     List.filled(if order < wanted.lowest_order { 0 } else { wanted.degree - order + 1 }, Complex {})
   })
 
   by_parallel = rows.chunks_by(row => row.ring.latitude.parallel)
   for batch in by_parallel.chunks(parallels_per_batch) {
+    invariant wanted.fill(columns)
+
+    proof pattern_is_a_triangle(columns, wanted, 0)
     add_batch(edit columns, batch, wanted, lift_bits)
   }
 
   columns
 }
 
-// A batch has a list of rows for each of its parallels.
+// So the more orders there are, the more memory their waves may take.
+proof fn pattern_is_a_triangle(columns: [List<Complex>], wanted: Harmonics, first: Int) {
+  spec count = columns.size - max(first, wanted.lowest_order)
+
+  require wanted.fill(columns), 0 <= first <= columns.size
+
+  claim 2 * columns[first..].sum(column => column.size) >= count * (count + 1)
+
+  decreases columns.size - first
+
+  if first < columns.size { pattern_is_a_triangle(columns, wanted, first + 1) }
+}
+
+// True if each parallel has some rows, and each row has some points.
+spec fn has_points(by_parallel: [[Row]]) -> Bool {
+  every rows in by_parallel {
+    rows.size > 0 and every row in rows { row.ring.points > 0 }
+  }
+}
+
+// A batch has a list of rows for each of its parallels. It holds 48 bytes of waves for each order
+// on each of those.
 fn add_batch(
   edit columns: [List<Complex>],
   batch: [[Row]],
   wanted: Harmonics,
   lift_bits: LiftBits,
 ) {
+  spec held_bytes = 48 * wanted.order_count() * batch.size
+  spec pattern_bytes = 16 * (old columns).sum(column => column.size)
+
+  // The last third is for the allocator, as it is in budget.stet.
+  proved require held_bytes <= max(300_000_000, pattern_bytes) / 3 * 2
+  proved require wanted.fill(columns), has_points(batch)
+
+  claim never panics
+  claim wanted.fill(columns)
+
   parallels = batch.map(same_parallel => same_parallel[0].ring.latitude.parallel)
   jobs = threads.filled_by(batch.size.ceil_div(parallels_per_job), job => {
     waves_of_job(batch.chunk_up_to(job, parallels_per_job), wanted)
   })
+
+  prove every job, each in jobs {
+    each.size == min(parallels_per_job, batch.size - job * parallels_per_job)
+      and every waves in each { waves.size == wanted.order_count() }
+  }
 
   columns.parallel_each((order, edit column) => {
     if order < wanted.lowest_order { return }
@@ -193,6 +313,11 @@ fn add_batch(
 
 // Returns each parallel's waves, from the lowest order up.
 fn waves_of_job(job: [[Row]], wanted: Harmonics) -> List<List<Waves>> {
+  proved require job.size > 0, has_points(job)
+
+  claim never panics
+  claim result.size == job.size and every waves in result { waves.size == wanted.order_count() }
+
   var all = List<List<Waves>>(), plan = RingPlan.new(job[0][0].ring.points)
   for same_parallel in job {
     var waves = List.filled(wanted.order_count(), Waves {})

@@ -429,3 +429,17 @@ test "what's left of a map is refused if it overflows" {
   expect harmonics.evaluate(sky.analysed(400), sky.rings) succeeds
   expect sky.analysed(400, refinements: 1) fails :overflow
 }
+
+// The odd harmonics are in proportion to the sine, which here is 8.6e-326.
+test "a latitude's sine that's below every float counts in full" {
+  coefficient = one_point(-5e-324, 1e150, 1e150).analysed(1).get(1, 0)
+  expected = -5e-324 * 1e300 * (tau / 360.0) * (1.5 / tau).sqrt()
+  expect is_near(coefficient / expected, 1.0)
+}
+
+test "a huge ring on the equator doesn't hide a tiny one, in the odd harmonics" {
+  tiny = one_point(30.0, 1.0, 1e-300)
+  var sky = copy tiny
+  sky.add(0.0, 1.0, [1e300])
+  expect sky.analysed(1).get(1, 0) == tiny.analysed(1).get(1, 0)
+}

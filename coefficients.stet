@@ -24,18 +24,38 @@ internal fn Coefficients.from_columns(take by_order: List<List<Complex>>) -> Coe
   proved require by_order.size <= max_degree + 1
   proved require every order, column in by_order { order + column.size <= max_degree + 1 }
 
+  claim succeeds or fails :overflow
+  claim if succeeds { identical(result.by_order, by_order) and result.is_finite() }
+
   if not by_order.all(column => column.all(value => value.is_finite())) { fail :overflow }
   Coefficients { by_order }
 }
 
-// Adds a pattern that stores the same harmonics.
-internal fn Coefficients.plus(take self, other: Coefficients) -> Coefficients fails Refusal {
-  var by_order = take @by_order
-  for order, edit column in by_order {
-    for at, edit value in column { value += other.by_order[order][at] }
+internal spec fn Coefficients.is_finite(self) -> Bool {
+  every column in @by_order {
+    every value in column { value.is_finite() }
+  }
+}
+
+// Adds a coefficient to each one that's stored.
+internal fn Coefficients.plus(self, take columns: List<List<Complex>>) -> Coefficients
+    fails Refusal {
+  proved require @has_sizes_of(columns)
+
+  claim succeeds or fails :overflow
+  claim if succeeds { @has_sizes_of(result.by_order) and result.is_finite() }
+
+  var sums = columns
+  for order, edit column in sums {
+    for at, edit value in column { value += @by_order[order][at] }
   }
 
-  Coefficients.from_columns(by_order)
+  Coefficients.from_columns(sums)
+}
+
+internal spec fn Coefficients.has_sizes_of(self, columns: [List<Complex>]) -> Bool {
+  columns.size == @by_order.size
+    and every order, column in columns { column.size == @by_order[order].size }
 }
 
 // Sets the coefficient of one harmonic. A real pattern has no imaginary part at order 0.

@@ -9,7 +9,7 @@ import ./grid
 import ./latitude
 import ./model
 import ./recurrence
-import ./refusal
+import ./refusal { Degree }
 import ./rings
 import ./scaled
 
@@ -87,6 +87,39 @@ pub fn analyse(
   highest_order: Int? = none,
   refinements: Int = 0,
 ) -> Coefficients fails Refusal {
+  spec highest = highest_order else degree
+  spec is_supported = 0 <= lowest_order <= highest <= degree <= 100_000
+  spec is_valid = is_supported and refinements >= 0 and analysis.is_map(around, weights, values)
+
+  claim terminates
+  claim never panics
+
+  // Only an overflow refuses a valid request, and any other reason is true of the request.
+  claim is_valid == (succeeds or fails :overflow)
+  claim if fails reason {
+    if not (0 <= lowest_order <= degree <= 100_000) {
+      reason.suits(degree, lowest_order)
+    } else if not (0 <= highest <= degree) {
+      reason.suits(degree, highest)
+    } else if lowest_order > highest {
+      reason is :orders_reversed(low, high) and low == lowest_order and high == highest
+    } else if refinements < 0 {
+      reason is :negative_refinements(count) and count == refinements
+    } else {
+      reason is :overflow or analysis.is_fault(reason, around, weights, values)
+    }
+  }
+
+  // No coefficient is infinite or NaN, and those that weren't asked for are zero.
+  claim if succeeds {
+    every l: Degree {
+      every m in 0..=l {
+        result.get(l, m).is_finite()
+          and ((l <= degree and lowest_order <= m <= highest) or result.get(l, m) == Complex {})
+      }
+    }
+  }
+
   wanted = Harmonics.new(degree, lowest_order, highest_order else degree)
   analysis.analyse(around, weights, values, wanted, refinements)
 }

@@ -10,7 +10,7 @@ import ./scaled { Scaled }
 internal type Height = Int where -(1 << 61) <= it <= 1 << 61
 
 // A sine or a cosine. The smallest is 9e-326, the sine of the smallest float of degrees.
-type Ratio = Scaled where it.mantissa >= 0 and -150 <= it.scale <= 0
+internal type Ratio = Scaled where it.mantissa >= 0 and -150 <= it.scale <= 0
 
 const radians_per_degree = Scaled.from_float(pi / 180.0)
 const degrees_per_radian = Scaled.from_float(180.0 / pi)

@@ -148,7 +148,7 @@ inline fn Rows.parts(self, lane: Lane) -> Parts {
   }
 }
 
-spec fn Rows.fits(self, lane: Lane) -> Bool {
+internal spec fn Rows.fits(self, lane: Lane) -> Bool {
   is_within(@previous[lane], band_top) and is_within(@current[lane], band_top)
 }
 

@@ -2,11 +2,11 @@
 // the lanes run the same recurrence, and each term is summed across them.
 
 import ./complex { Complex }
-import ./latitude { Height, Parallel }
+import ./latitude { Height, Parallel, Ratio }
 import ./order_sums { Parts, Rows, lanes }
 import ./recurrence { Step }
 import ./refusal { Degree, max_degree }
-import ./scaled { scale_bits }
+import ./scaled { Scaled, band_bits, band_top, scale_bits }
 import ./wide { Wide }
 
 // One order's sum of weight * value * e^(-i * order * longitude), over a parallel's points in each
@@ -27,12 +27,18 @@ internal fn add_order(
 ) {
   require 0 < column.size <= max_degree + 1 - order, waves.size == parallels.size
 
+  claim never panics
+
   steps = recurrence.steps_up_to(order + column.size - 1, order)
   var running = List.filled(steps.size, RunningParts {})
   for first in 0..parallels.size by lanes {
+    invariant running.size == steps.size
+
     // Spare lanes stay at zero. So does a pole's above order 0, however large its waves are.
     var rows = Rows {}, heights: [Height; lanes] = [0; lanes], even = Factors {}, odd = Factors {}
     for lane, parallel in parallels[first..].first_items(lanes) {
+      invariant can_start(rows)
+
       start = recurrence.starting_term(order, parallel)
       if start.is_zero() { continue }
       (rows.current[lane], rows.scale[lane]) = (start.mantissa, start.scale)
@@ -40,10 +46,10 @@ internal fn add_order(
 
       // Mirrored rings meet here, so what's equal or opposite on them cancels exactly.
       Waves { north, south } = waves[first + lane]
-      even.set(lane, north.plus(south), lift_bits)
+      even.set(lane, north.plus(south), one, lift_bits)
 
       // Odd harmonics lack a factor of the latitude's sine in the recurrence.
-      odd.set(lane, north.plus(south.negated()).times(parallel.sine), lift_bits)
+      odd.set(lane, north.plus(south.negated()), parallel.sine, lift_bits)
     }
 
     add_lanes(edit running, steps, rows, heights, even, odd)
@@ -70,11 +76,17 @@ data Factors {
   exponent: [Int; lanes] = [0; lanes],
 }
 
-fn Factors.set(edit self, lane: Int, wave: Wide, lift_bits: LiftBits) {
+const one: Ratio = Scaled.from_float(1.0)
+
+// Sets a lane's factor to wave * ratio * 2^lift_bits.
+fn Factors.set(edit self, lane: Int, wave: Wide, ratio: Ratio, lift_bits: LiftBits) {
   require 0 <= lane < lanes
 
-  (@re[lane], @im[lane]) = (wave.fraction.re, wave.fraction.im)
-  @exponent[lane] = wave.exponent + lift_bits
+  // A factor of zero has to stay zero, so its exponent mustn't make the term infinite.
+  if ratio.is_zero() { return }
+  fraction = wave.fraction * (F64(ratio.mantissa) / F64(band_top))
+  (@re[lane], @im[lane]) = (fraction.re, fraction.im)
+  @exponent[lane] = wave.exponent + ratio.scale * scale_bits + band_bits + lift_bits
 }
 
 // Adding across a vector is slow, so a term's sum stays in this many pieces until every parallel is
@@ -84,6 +96,10 @@ const half = lanes / 2
 data Running { re: [F64; half] = [0.0; half], im: [F64; half] = [0.0; half] }
 data RunningParts { even: Running = Running {}, odd: Running = Running {} }
 
+spec fn can_start(rows: Rows) -> Bool {
+  every i in 0..lanes { rows.fits(i) and rows.scale[i].abs() <= 16_000_000 }
+}
+
 simd fn add_lanes(
   edit sums: [RunningParts],
   steps: [Step],
@@ -92,11 +108,14 @@ simd fn add_lanes(
   even: Factors,
   odd: Factors,
 ) {
-  require sums.size == steps.size
+  require sums.size == steps.size <= max_degree
+  proved require can_start(start)
 
   // Only the terms of the rows are used, and not their sums.
   var rows = start
   for k, step in steps {
+    invariant every i in 0..lanes { rows.fits(i) and rows.scale[i].abs() <= 16_000_000 + 3 * k }
+
     // The next step waits on this one, so it goes first and the sums fill the gaps.
     (terms, scales) = (rows.current, rows.scale)
     rows.advance(step, heights)

@@ -2,17 +2,18 @@
 // floats, and still give a coefficient that's inside them.
 
 import ./complex { Complex }
-import ./scaled { Scaled, band_bits, band_top, scale_bits }
 
 // The number fraction * 2^exponent. A fraction is near 1, unless it's a sum of many or they nearly
 // cancel.
-internal data Wide { fraction: Complex, exponent: Int }
+internal data Wide { fraction: Complex, exponent: Int where it.abs() <= 1 << 20 }
 
 // Its exponent is below any other, so it never pushes a number's digits out of a sum.
 internal const zero = Wide { fraction: Complex {}, exponent: -(1 << 20) }
 
 // Returns value * 2^exponent.
 internal fn Wide.new(value: Complex, exponent: Int) -> Wide {
+  require exponent.abs() <= 1 << 19
+
   if value == Complex {} { return zero }
   (_, bits) = max(value.re.abs(), value.im.abs()).frexp()
   Wide { fraction: value.ldexp(-bits), exponent: exponent + bits }
@@ -24,9 +25,4 @@ internal fn Wide.plus(self, other: Wide) -> Wide {
   exponent = max(@exponent, other.exponent)
   fraction = @fraction.ldexp(@exponent - exponent) + other.fraction.ldexp(other.exponent - exponent)
   if fraction == Complex {} { zero } else { Wide { fraction, exponent } }
-}
-
-internal fn Wide.times(self, factor: Scaled) -> Wide {
-  fraction = @fraction * (F64(factor.mantissa) / F64(band_top))
-  Wide.new(fraction, @exponent + factor.scale * scale_bits + band_bits)
 }

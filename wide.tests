@@ -17,8 +17,3 @@ test "a huge number that cancels leaves room for a tiny one" {
   expect huge.plus(huge.negated()).plus(tiny) == tiny
   expect Wide.new(Complex {}, 2_000).plus(tiny) == tiny
 }
-
-test "a factor that's below every float counts in full" {
-  product = Wide.new(Complex { re: 3.0, im: -1.0 }, 0).times(Scaled.from_float(0.5, -140))
-  expect product.in_units_of(-1_120) == Complex { re: 1.5, im: -0.5 }
-}
