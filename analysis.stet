@@ -6,7 +6,7 @@ import parallel as threads
 import ./coefficients { Coefficients }
 import ./complex { Complex }
 import ./fourier { RingPlan }
-import ./latitude { Parallel }
+import ./map_rows { Row, check_map, in_fixed_order, is_fault, is_map, rows_of }
 import ./projection { LiftBits, Waves }
 import ./refusal { Degree, Refusal, check_harmonic }
 import ./rings { Ring, within_one_turn }
@@ -51,10 +51,6 @@ internal spec fn Harmonics.fill(self, columns: [List<Complex>]) -> Bool {
   }
 }
 
-// One ring of a map.
-internal data Row { ring: Ring, weight: F64, values: [F64] }
-  where values.size == ring.points, ring.first_longitude_radians.is_finite()
-
 internal fn analyse(
   rings: [Ring],
   weights: [F64],
@@ -79,90 +75,6 @@ internal fn analyse(
 
   // Nothing after this sees the order that the rings came in.
   refined(in_fixed_order(rows_of(rings, weights, values)), wanted, refinements)
-}
-
-internal spec fn is_map(rings: [Ring], weights: [F64], values: [List<F64>]) -> Bool {
-  weights.size == rings.size and values.size == rings.size and every i, ring in rings {
-    values[i].size == ring.points
-      and weights[i].is_finite()
-      and ring.first_longitude_radians.is_finite()
-      and every value in values[i] { value.is_finite() }
-  }
-}
-
-// True if the map has the fault that a refusal names, on the ring that it names.
-internal spec fn is_fault(
-  reason: Refusal,
-  rings: [Ring],
-  weights: [F64],
-  values: [List<F64>],
-) -> Bool {
-  match reason {
-    :wrong_weight_count(given, needed) =>
-      given == weights.size and needed == rings.size and given != needed
-    :wrong_row_count(given, needed) =>
-      given == values.size and needed == rings.size and given != needed
-    :wrong_row_length(i) =>
-      0 <= i < min(rings.size, values.size) and values[i].size != rings[i].points
-    :value_not_finite(i) => 0 <= i < values.size
-      and any value in values[i] { not value.is_finite() }
-    :weight_not_finite(i) => 0 <= i < weights.size and not weights[i].is_finite()
-    :longitude_not_finite(i) =>
-      0 <= i < rings.size and not rings[i].first_longitude_radians.is_finite()
-    else => false
-  }
-}
-
-fn check_map(rings: [Ring], weights: [F64], values: [List<F64>]) fails Refusal {
-  claim succeeds == is_map(rings, weights, values)
-  claim if fails reason { is_fault(reason, rings, weights, values) }
-
-  if weights.size != rings.size { fail :wrong_weight_count(weights.size, rings.size) }
-  if values.size != rings.size { fail :wrong_row_count(values.size, rings.size) }
-  for i, ring in rings {
-    if values[i].size != ring.points { fail :wrong_row_length(i) }
-    if not values[i].all(value => value.is_finite()) { fail :value_not_finite(i) }
-    if not weights[i].is_finite() { fail :weight_not_finite(i) }
-    if not ring.first_longitude_radians.is_finite() { fail :longitude_not_finite(i) }
-  }
-}
-
-// Returns a row for each ring that has points.
-internal fn rows_of(rings: [Ring], weights: [F64], values: [List<F64>]) -> List<Row> {
-  proved require is_map(rings, weights, values)
-
-  List
-    .filled_by(rings.size, i => Row { ring: rings[i], weight: weights[i], values: values[i] })
-    .filter(row => row.ring.points > 0)
-}
-
-// Two rows tie only if every bit is the same.
-fn in_fixed_order(take rows: List<Row>) -> List<Row> {
-  var sorted = rows
-  sorted.sort_with((a, b) => a.is_before(b))
-  sorted
-}
-
-// The height comes first, which fills each vector with terms that grow alike.
-fn Row.is_before(self, other: Row) -> Bool {
-  if @key() != other.key() { return @key() < other.key() }
-
-  for j, value in @values {
-    if value.bits() != other.values[j].bits() { return value.bits() < other.values[j].bits() }
-  }
-
-  false
-}
-
-fn Row.key(self) -> ((Int, Int, Int, Int, Int), Bool, Int, u64, u64) {
-  Parallel { sine, cosine, height } = @ring.latitude.parallel
-  (
-    (height, sine.scale, sine.mantissa, cosine.scale, cosine.mantissa),
-    @ring.latitude.is_south,
-    @ring.points,
-    @ring.first_longitude_radians.bits(),
-    @weight.bits(),
-  )
 }
 
 fn refined(rows: [Row], wanted: Harmonics, refinements: Int) -> Coefficients fails Refusal {

@@ -7,6 +7,7 @@ import ./coefficients
 import ./complex
 import ./grid
 import ./latitude
+import ./map_rows
 import ./model
 import ./recurrence
 import ./refusal { Degree }
@@ -89,7 +90,7 @@ pub fn analyse(
 ) -> Coefficients fails Refusal {
   spec highest = highest_order else degree
   spec is_supported = 0 <= lowest_order <= highest <= degree <= 100_000
-  spec is_valid = is_supported and refinements >= 0 and analysis.is_map(around, weights, values)
+  spec is_valid = is_supported and refinements >= 0 and map_rows.is_map(around, weights, values)
 
   claim terminates
   claim never panics
@@ -106,7 +107,7 @@ pub fn analyse(
     } else if refinements < 0 {
       reason is :negative_refinements(count) and count == refinements
     } else {
-      reason is :overflow or analysis.is_fault(reason, around, weights, values)
+      reason is :overflow or map_rows.is_fault(reason, around, weights, values)
     }
   }
 
