@@ -6,6 +6,7 @@ import parallel as threads
 import ./coefficients { Coefficients }
 import ./complex { Complex }
 import ./fourier { RingPlan }
+import ./latitude { Parallel }
 import ./map_rows { Row, check_map, in_fixed_order, is_fault, is_map, rows_of }
 import ./projection { LiftBits, Waves }
 import ./refusal { Degree, Refusal, check_harmonic }
@@ -80,6 +81,7 @@ internal fn analyse(
 fn refined(rows: [Row], wanted: Harmonics, refinements: Int) -> Coefficients fails Refusal {
   proved require every row in rows { row.ring.points > 0 }
 
+  claim never panics
   claim succeeds or fails :overflow
   claim if succeeds { wanted.fill(result.by_order) and result.is_finite() }
 
@@ -88,7 +90,8 @@ fn refined(rows: [Row], wanted: Harmonics, refinements: Int) -> Coefficients fai
     invariant wanted.fill(pattern.by_order) and pattern.is_finite()
 
     left = remainder(rows, pattern)
-    left_rows = List.filled_by(rows.size, i => Row { ..rows[i], values: left[i] })
+    var left_rows = List<Row>()
+    for i, row in rows { left_rows.push(Row { ..row, values: left[i] }) }
     pattern = pattern.plus(columns_for(in_fixed_order(left_rows), wanted))
   }
 
@@ -116,6 +119,7 @@ fn remainder(rows: [Row], pattern: Coefficients) -> List<List<F64>> fails Refusa
 fn columns_for(rows: [Row], wanted: Harmonics) -> List<List<Complex>> {
   proved require every row in rows { row.ring.points > 0 }
 
+  claim never panics
   claim wanted.fill(result)
 
   var columns = lifted_columns(rows, wanted, high_lift_bits)
@@ -148,6 +152,7 @@ fn unlifted(high: F64, low: F64) -> F64 {
 fn lifted_columns(rows: [Row], wanted: Harmonics, lift_bits: LiftBits) -> List<List<Complex>> {
   proved require every row in rows { row.ring.points > 0 }
 
+  claim never panics
   claim wanted.fill(result)
 
   var columns = List.filled_by(wanted.highest_order + 1, order => {
@@ -203,7 +208,8 @@ fn add_batch(
   claim never panics
   claim wanted.fill(columns)
 
-  parallels = batch.map(same_parallel => same_parallel[0].ring.latitude.parallel)
+  var parallels = List<Parallel>()
+  for same_parallel in batch { parallels.push(same_parallel[0].ring.latitude.parallel) }
   jobs = threads.filled_by(batch.size.ceil_div(parallels_per_job), job => {
     waves_of_job(batch.chunk_up_to(job, parallels_per_job), wanted)
   })
@@ -215,9 +221,10 @@ fn add_batch(
 
   columns.parallel_each((order, edit column) => {
     if order < wanted.lowest_order { return }
-    waves = List.filled_by(batch.size, i => {
-      jobs[i / parallels_per_job][i % parallels_per_job][order - wanted.lowest_order]
-    })
+    var waves = List<Waves>()
+    for i in 0..parallels.size {
+      waves.push(jobs[i / parallels_per_job][i % parallels_per_job][order - wanted.lowest_order])
+    }
 
     projection.add_order(edit column, order, parallels, waves, lift_bits)
   })
