@@ -1,5 +1,7 @@
 // Checks a map, and puts its rows in an order that depends only on what they hold.
 
+part proofs/map_rows
+
 import ./latitude { Parallel }
 import ./refusal { Refusal }
 import ./rings { Ring }
@@ -54,27 +56,39 @@ internal fn check_map(rings: [Ring], weights: [F64], values: [List<F64>]) fails 
   }
 }
 
-// Returns a row for each ring that has points.
 internal fn rows_of(rings: [Ring], weights: [F64], values: [List<F64>]) -> List<Row> {
   proved require is_map(rings, weights, values)
 
-  List
-    .filled_by(rings.size, i => Row { ring: rings[i], weight: weights[i], values: values[i] })
-    .filter(row => row.ring.points > 0)
+  claim result.size == rings.size and every i, row in result {
+    identical(row.ring, rings[i])
+      and identical(row.weight, weights[i])
+      and identical(row.values, values[i])
+  }
+
+  List.filled_by(rings.size, i => Row { ring: rings[i], weight: weights[i], values: values[i] })
 }
 
-// Two rows tie only if every bit is the same.
-internal fn in_fixed_order(take rows: List<Row>) -> List<Row> {
-  var sorted = rows
+// Leaves out the rows with no points, and sorts the rest. Two rows tie only if every bit is the
+// same.
+internal fn in_fixed_order(rows: [Row]) -> List<Row> {
+  claim is_permutation(result, rows.filter(row => row.ring.points > 0))
+    and is_in_fixed_order(result)
+
+  var sorted = rows.filter(row => row.ring.points > 0)
+  proof sorting_is_possible(sorted)
   sorted.sort_with((a, b) => a.is_before(b))
   sorted
 }
 
 // The height comes first, which fills each vector with terms that grow alike.
 fn Row.is_before(self, other: Row) -> Bool {
+  claim result == precedes(self, other)
+
   if @key() != other.key() { return @key() < other.key() }
 
   for j, value in @values {
+    invariant precedes(self, other) == values_precede(@values, other.values, j)
+
     if value.bits() != other.values[j].bits() { return value.bits() < other.values[j].bits() }
   }
 

@@ -2,7 +2,8 @@
 
 import math { pi }
 import ./complex { sums_round_symmetrically }
-import ./harmonics { Coefficients, Complex, Latitude, Ring, evaluate, harmonic }
+import ./harmonics { Coefficients, Complex, Latitude, Ring, analyse, evaluate, harmonic }
+import ./map_rows { in_fixed_order, is_map, rows_of }
 import ./model { has_parity, is_mirror_image }
 
 pub fn mirrored_latitudes_agree(degree: Int, order: Int, at: Latitude) -> Bool {
@@ -112,4 +113,44 @@ pub fn pattern_of_one_harmonic(degree: Int, order: Int, re: F64, im: F64) -> Coe
   var pattern = Coefficients.new()
   pattern.set(degree, order, re, im)
   pattern
+}
+
+// The same rings in another order, with their weights and values, give coefficients with the same
+// bits, or else both are refused.
+pub fn ring_order_changes_no_coefficient(
+  rings: [Ring],
+  weights: [F64],
+  values: [List<F64>],
+  other_rings: [Ring],
+  other_weights: [F64],
+  other_values: [List<F64>],
+  degree: Int,
+  lowest: Int,
+  highest: Int?,
+  refinements: Int,
+) -> ProofOnly<Bool> {
+  proved require is_map(rings, weights, values), is_map(other_rings, other_weights, other_values)
+  proved require is_permutation(
+    rows_of(rings, weights, values),
+    rows_of(other_rings, other_weights, other_values),
+  )
+
+  claim result
+
+  rows = rows_of(rings, weights, values)
+  other_rows = rows_of(other_rings, other_weights, other_values)
+  (sorted, other_sorted) = (in_fixed_order(rows), in_fixed_order(other_rows))
+  proof permutation_filter(rows, other_rows, row => row.ring.points > 0)
+  proof map_rows.one_fixed_order(sorted, other_sorted)
+  these = some(analyse(rings, weights, values, degree, lowest, highest, refinements)) catch _ {
+    none
+  }
+
+  those = some(
+    analyse(other_rings, other_weights, other_values, degree, lowest, highest, refinements)
+  ) catch _ {
+    none
+  }
+
+  proof_only(identical(these, those))
 }
