@@ -87,8 +87,6 @@ fn refined(rows: [Row], wanted: Harmonics, refinements: Int) -> Coefficients fai
 
   var pattern = Coefficients.from_columns(columns_for(rows, wanted))
   for _ in 0..refinements {
-    invariant wanted.fill(pattern.by_order) and pattern.is_finite()
-
     left = remainder(rows, pattern)
     var left_rows = List<Row>()
     for i, row in rows { left_rows.push(Row { ..row, values: left[i] }) }

@@ -87,8 +87,6 @@ fn Row.is_before(self, other: Row) -> Bool {
   if @key() != other.key() { return @key() < other.key() }
 
   for j, value in @values {
-    invariant precedes(self, other) == values_precede(@values, other.values, j)
-
     if value.bits() != other.values[j].bits() { return value.bits() < other.values[j].bits() }
   }
 

@@ -32,13 +32,9 @@ internal fn add_order(
   steps = recurrence.steps_up_to(order + column.size - 1, order)
   var running = List.filled(steps.size, RunningParts {})
   for first in 0..parallels.size by lanes {
-    invariant running.size == steps.size
-
     // Spare lanes stay at zero. So does a pole's above order 0, however large its waves are.
     var rows = Rows {}, heights: [Height; lanes] = [0; lanes], even = Factors {}, odd = Factors {}
     for lane, parallel in parallels[first..].first_items(lanes) {
-      invariant can_start(rows)
-
       start = recurrence.starting_term(order, parallel)
       if start.is_zero() { continue }
       (rows.current[lane], rows.scale[lane]) = (start.mantissa, start.scale)

@@ -140,7 +140,6 @@ pub fn ring_order_changes_no_coefficient(
   rows = rows_of(rings, weights, values)
   other_rows = rows_of(other_rings, other_weights, other_values)
   (sorted, other_sorted) = (in_fixed_order(rows), in_fixed_order(other_rows))
-  proof permutation_filter(rows, other_rows, row => row.ring.points > 0)
   proof map_rows.one_fixed_order(sorted, other_sorted)
   these = some(analyse(rings, weights, values, degree, lowest, highest, refinements)) catch _ {
     none

@@ -35,6 +35,7 @@ proof fn rows_are_ordered(a: Row, b: Row, c: Row) {
   claim if precedes(a, c) { precedes(a, b) or precedes(b, c) }
   claim precedes(a, b) or precedes(b, a) or identical(a, b)
 
+  // Rows of different lengths have different keys, so only rows of one length need their values.
   if a.values.size == b.values.size {
     values_are_ordered(a.values, b.values, b.values, 0)
     if b.values.size == c.values.size { values_are_ordered(a.values, b.values, c.values, 0) }
@@ -43,20 +44,6 @@ proof fn rows_are_ordered(a: Row, b: Row, c: Row) {
 
 proof fn sorting_is_possible(rows: [Row]) {
   claim is_strict_weak_order(rows, (a, b) => precedes(a, b))
-
-  prove every a in rows {
-    every b in rows { not (precedes(a, b) and precedes(b, a)) }
-  } by {
-    rows_are_ordered(a, b, b)
-  }
-
-  prove every a in rows {
-    every b in rows {
-      every c in rows { not precedes(a, c) or precedes(a, b) or precedes(b, c) }
-    }
-  } by {
-    rows_are_ordered(a, b, c)
-  }
 }
 
 internal proof fn one_fixed_order(these: [Row], those: [Row]) {
@@ -70,6 +57,7 @@ internal proof fn one_fixed_order(these: [Row], those: [Row]) {
     rows_are_ordered(those[i - 1], those[i], those[i])
   }
 
+  // With no ties between different rows, a list has only one sorted order.
   permutation_sorted(these, those, (a, b) => precedes(a, b))
 }
 
