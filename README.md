@@ -1,6 +1,7 @@
 # harmonics
 
-A Stet package that evaluates spherical harmonics up to degree 100,000, without underflow.
+A Stet package that evaluates spherical harmonics up to degree 100,000, without underflow, and
+analyses a map back into its coefficients.
 
 Away from the equator, the recurrence for a high order starts far below the smallest float, and later
 grows to matter. Here its two terms are 62-bit integer mantissas with a separate scale counter, which
@@ -12,7 +13,7 @@ still comes out as -0.6.
 Add this folder to your project with `stet add DIR sky/harmonics`.
 
 ```stet
-import sky/harmonics { Coefficients, Latitude, Ring }
+import sky/harmonics { Coefficients, Grid, Latitude, Ring }
 
 fn main() {
   latitude = Latitude.from_degrees(71.0)
@@ -29,6 +30,14 @@ fn main() {
   for values in harmonics.evaluate(sky, rings) {
     Console.print(values.map(value => value.to_fixed(4)).join(" "))
   }
+
+  // A map on a HEALPix grid, and its coefficients up to degree 8.
+  var ripple = Coefficients.new()
+  ripple.set(3, 1, 0.25, -1.0)
+  grid = Grid.healpix(4)
+  map = harmonics.evaluate(ripple, grid.rings)
+  found = harmonics.analyse(grid.rings, grid.weights, map, 8, refinements: 3)
+  Console.print(found.get(3, 1).re.to_fixed(6))  // 0.250000
 }
 ```
 
@@ -36,18 +45,33 @@ demo/main.stet is a longer example, which draws a small sky.
 
 | Call | What it does |
 |-|-|
-| `Latitude.from_degrees(x)`, `from_radians(x)` | Makes a latitude, with north positive. It has `mirrored()` and `is_pole()`. |
+| `Latitude.from_degrees(x)`, `from_radians(x)` | Makes a latitude, with north positive. It has `mirrored()` and `is_pole()`, and `degrees()` and `radians()` read it back, to within rounding. |
 | `harmonic(degree, order, latitude)` | Returns one harmonic at longitude zero, as a `Scaled`. That's `mantissa * 256^scale`, and it has `log10()`, and `to_float()` for the nearest float. |
 | `Coefficients.new()`, `set(degree, order, re, im)`, `get(degree, order)` | Holds a pattern. A supported harmonic that isn't set reads as zero. |
 | `Ring { latitude, points, first_longitude_radians }` | Describes any number of evenly spaced points, going east from a longitude that's 0 by default. |
 | `evaluate(coefficients, rings)` | Returns a list of F64s for each ring. It spreads the orders and the rings over the cores, and is fastest when given all the rings at once. |
+| `Grid.gauss_legendre(degree)` | Makes degree + 1 rings of 2 × degree + 2 points, on which analysis undoes evaluation up to that degree. |
+| `Grid.healpix(side)` | Makes the 4 × side − 1 rings of a HEALPix map in RING order, for any side from 1 to 65,536. |
+| `grid.rings`, `grid.weights` | Are a grid's rings from north to south, and for each the area that one of its points stands for. |
+| `analyse(rings, weights, values, degree, lowest_order, highest_order, refinements)` | Returns a map's pattern, given a weight and a list of values for each ring. The last three are optional, and by default are 0, the degree and 0. |
 
 The harmonics Y(l, m) are orthonormal and have the Condon-Shortley sign, and 0 ≤ m ≤ l. The pattern is
 real, as in HEALPix: it's the sum of a(l, 0) Y(l, 0), and of 2 Re(a(l, m) Y(l, m)) for each m above 0.
 
+`analyse` gives a(l, m) as the sum, over every point, of weight × value × the conjugate of Y(l, m) there.
+The rings may be your own, at any latitudes and with any finite weights. Orders outside the range that you
+name read as zero. HEALPix sums are only approximate, so you can ask for refinements. Each evaluates the
+pattern so far, analyses what that leaves of the map, and adds the result.
+
 A call fails with a `Refusal` for a degree above `max_degree`, an order outside 0 to the degree, a
 latitude beyond a pole, a number that isn't finite, an imaginary part at order 0, or a sum that
-overflows. That takes coefficients above 1e280, and can happen even if the true values would fit.
+overflows. In `evaluate` that takes coefficients above 1e280, and can happen even if the true values would
+fit. A refinement evaluates, so the same goes for it. Without one, `analyse` overflows only if a
+coefficient, or a term of its sum, is too large for a float.
+
+A grid of any other size is refused too. So are a lowest order above the highest, negative refinements, and
+weights or lists of values that don't number one for each ring. A list of the wrong length, or a value,
+weight or first longitude that isn't finite, is refused with its ring's index.
 
 A ring holds F64s, so a value below about 2.5e-324 is zero there. Only `harmonic` goes lower.
 
@@ -71,61 +95,76 @@ from four Xeon cores with AVX-512. With AVX2 they're about 1.8 times as long, an
 | 2,048 | 8 million points in 0.5 s | 13 million points in 1.0 s |
 | 8,192 | 134 million points in 32 s | 201 million points in 59 s |
 
+On either grid, `analyse` takes about 1.2 times as long as `evaluate`, and each refinement takes one of
+each more. A map with coefficients above about 1e250 is summed twice, which takes twice as long and a second
+copy of the pattern. The largest grids are made in a tenth of a second.
+
 Each order that's used takes 16 bytes for every degree up to its highest. So a few orders of degree 100,000
 take megabytes, and all of them would take 80 GB.
 
-While it runs, `evaluate` also holds memory for each order at each latitude. That totals at most 300 MB, or
-the size of the stored pattern if that's larger, however many rings you pass, since it works through them
-in batches that fit. The values that it returns are extra, and so are each core's tables for one order and
-one size of ring. Running out of memory isn't a `Refusal`, and stops the program.
+While they run, `evaluate` and `analyse` also hold memory for each order at each latitude. That totals at
+most 300 MB, or the size of the stored pattern if that's larger, however many rings you pass, since they
+work through them in batches that fit. What they return is extra, and so are each core's tables for one
+order (up to 17 MB) and one size of ring. A refinement also holds a copy of the map and two more of the
+pattern. Running out of memory isn't a `Refusal`, and stops the program.
 
 ## What's proved
 
-The laws that compare calls are in proved.stet. model.stet says what the package works out, a latitude at a
-time, and the code is proved to match it bit for bit.
+The laws that compare calls are in proved.stet. model.stet says what `harmonic` and `evaluate` work out, a
+latitude at a time, and they're proved to match it bit for bit. `analyse` has no such model.
 
 - **Starting terms survive.** An order's starting term is zero only at a pole, where it should be.
   `harmonic` and the vector code in `evaluate` start from that same term, and run the same recurrence. A
   term is rescaled only when it leaves the band, and is then still far from zero. That it goes on to show
   in a ring's values is only tested.
 - **Mirrored latitudes agree.** `harmonic` gives exactly the same value at `latitude.mirrored()` if
-  degree + order is even, and exactly the opposite one if it's odd. So does `evaluate`, at every point of a
-  ring, for one harmonic or any pattern of harmonics that are all even or all odd. Negating an angle other
-  than zero gives the mirrored latitude.
+  degree + order is even, and exactly the opposite one if it's odd. So does `evaluate`, at every point of
+  a ring, for one harmonic or any pattern of harmonics that are all even or all odd. Negating an angle
+  other than zero gives the mirrored latitude.
 - **Ring order changes no bits.** A ring's values depend only on the pattern and that ring, whatever else
   is asked for and in whatever order. Rings that were accepted are never refused for being reordered,
-  repeated or fewer.
+  repeated or fewer. `analyse` gives the same bits for the same rings, weights and values in any order,
+  with any number of refinements, or else it refuses them in every order.
 - **Refusals.** `harmonic`, `set` and `get` refuse every degree above 100,000 and every order outside 0 to
   the degree, all with the same reason. They and the latitudes refuse nothing but what's listed above.
   `evaluate` refuses only if some ring's first longitude isn't finite, or the model overflows on it. How
   large a pattern that takes is only tested.
+- **Analysis.** `analyse` refuses each of the bad requests that are listed above, for a reason that's
+  true of it and of the ring that it names. A bad degree or order gets the same reason as in the other
+  calls. It refuses a good request only as an overflow, and when that happens is only tested. Every
+  harmonic that wasn't asked for reads as zero.
+- **Grids.** Each accepts just the sizes above, and has the right number of rings and weights. Each ring
+  after the middle is the exact mirror image of one before it, with the same points and weight. Where the
+  rings lie, and what their points and weights are, is only tested.
 - **Patterns.** A new one is all zeros. `set` changes only the coefficient that it names, or nothing if
   it's refused.
-- **Memory.** The numbers that a batch of rings needs for each order at each latitude fit the limit above,
-  on any number of cores. That's a count of their bytes. What the allocator adds, and that each batch is
-  freed before the next, is only tested.
-- **No crashes.** `harmonic` and `evaluate` always end and never panic, so no index is out of range and no
-  checked sum or product overflows. `set` and `get` never panic either. Each ring gets as many values as
-  it has points.
+- **Memory.** The numbers that a batch of rings needs for each order at each latitude fit the limit
+  above, on any number of cores, in `evaluate` and in `analyse`. That's a count of their bytes. What the
+  allocator adds, and that each batch is freed before the next, is only tested.
+- **No crashes.** `harmonic`, `evaluate` and `analyse` always end and never panic, so no index is out of
+  range and no checked sum or product overflows. `set` and `get` never panic either. Each ring gets as
+  many values as it has points.
 
 ### Where the proofs stop
 
 - They don't say that the model gives the true harmonics. It also shares some code with the package:
   `Scaled` and complex arithmetic, the starting term, the recurrence's constants and product, the factor
-  that keeps a ring clear of underflow, the last scaling of a sum, the Fourier tables and bit reversal, and
-  taking whole turns off a longitude. Whether those give the right numbers is only tested.
+  that keeps a ring clear of underflow, the last scaling of a sum, the Fourier tables and bit reversal,
+  and taking whole turns off a longitude. Whether those give the right numbers is only tested.
 - The proof that odd rings are opposite supposes that `-a + -b` is exactly `-(a + b)`. IEEE 754 says so,
   but the prover doesn't know it, so that's only tested.
 - They take Stet's own libraries and threads as correct, and suppose that memory doesn't run out.
-- `stet add` reports 3 calls of `panic`, 51 guards and a loop, since it doesn't use these proofs. The ones
-  that aren't ruled out are in making a latitude, and in `Scaled`'s `to_float`, `log10` and printing.
+- `stet add` reports 3 calls of `panic`, 70 guards and a loop, since it doesn't use these proofs. The
+  ones that aren't ruled out are in making a grid, in making or reading a latitude, and in `Scaled`'s
+  `to_float`, `log10` and printing.
 
 ## What's checked on every call
 
 - The prover can't follow `sin` or `cos`. So a new latitude checks that its cosine is zero at ±90 degrees
   and nowhere else, and that its numbers are in range. It would panic if they weren't, and no test has
   made it.
-- `evaluate` checks that its values are finite, and refuses them otherwise.
+- `evaluate` checks that its values are finite, and `analyse` that its coefficients are. They refuse them
+  otherwise.
 
 ## What's only tested
 
@@ -144,6 +183,21 @@ time, and the code is proved to match it bit for bit.
 - An order whose coefficients are all 1e280 doesn't overflow. Larger ones give the true values or a
   refusal.
 - A program that evaluates all 100,001 orders on 1,024 rings grows by less than 300 MB.
+- A grid's latitudes are right to 1e-15 radians, and its weights to 1e-11 of their size. They're compared
+  with high-precision references and with the HEALPix formulas, up to the largest of each.
+- Analysis matches a plain sum over the points, and order 0 is exactly real. A refinement has the same
+  bits as making its calls by hand.
+- A pattern of degree L comes back from its Gauss-Legendre grid, to within 1e-14 × (L + 2)^1.5 of its
+  largest coefficient. That's tested on whole patterns up to degree 1,100, on two orders at degree
+  100,000, and at low degrees for sizes from 1e-250 to 1e250.
+- A coefficient has the same bits on one to four cores. Without refinement, it has the same bits whatever
+  highest degree and orders include it.
+- On either grid, a map that's equal on mirrored rings gives exactly zero wherever degree + order is odd,
+  and an opposite one does wherever it's even.
+- Nothing underflows on the way to a coefficient, whether it's the harmonics, the weights or the values
+  that are tiny. Without refinement, both grids accept values of 1e280.
+- A program that analyses 100,000 rings to degree 500 peaks below 500 MB. One that analyses to degree
+  6,100 holds less than 300 MB beside its pattern.
 
 slow/every_order.stet checks the addition theorem at degree 100,000. It's too slow for `stet test`, so
 build and run it after changing the recurrence.

@@ -1,4 +1,4 @@
-// Spherical harmonics of very high degree, without underflow.
+// Spherical harmonics of very high degree, without underflow: from a pattern to a map, and back.
 
 pub module
 

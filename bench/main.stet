@@ -1,4 +1,5 @@
-// Times a whole sky of random coefficients. It takes the highest degree, which is 2,048 by default.
+// Times a whole sky of random coefficients, there and back. It takes the highest degree, which is
+// 2,048 by default.
 
 import harmonics { Coefficients, Grid, Latitude, Ring }
 import random
