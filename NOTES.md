@@ -27,11 +27,19 @@ None.
 12. A grid's southern rings mirror its northern ones exactly. Its latitudes are right to 1e-15 radians,
     and its weights to 1e-11 of their size.
 13. Without refinement, both grids accept values up to 1e280.
+14. A latitude that's made from a colatitude is an ordinary one. These rules hold for it too, however
+    close it is to a pole.
+15. Any latitude reads back as a colatitude from 0 to 180 degrees, or from 0 to the float nearest pi.
 
 ## Other rules
 - A ring with no points gets an empty list, and a pattern with no coefficients is zero everywhere.
 - A ring with too few points for its orders gets the pattern's true values at those points.
 - No float is exactly pi/2, so `from_radians` never gives a pole. `from_degrees(90.0)` does.
+- Nor is any float exactly pi. So in radians, a colatitude of `pi` is 1.2e-16 short of the south pole, and
+  `pi / 2.0` is 6e-17 north of the equator. In degrees, 180 and 90 are exactly those.
+- A colatitude above zero is never the north pole, even if it's the smallest float.
+- A colatitude of x degrees gives the very same latitude as `from_degrees(90.0 - x)`, unless that
+  subtraction rounds. Then it keeps the digits that the subtraction would lose.
 - A first longitude may be any finite number of radians, and a large one loses no accuracy.
 - Values that are exactly equal or opposite may differ in the sign of a zero.
 - A Gauss-Legendre grid's degree is refused for the same reason as that degree with order 0.
