@@ -150,3 +150,24 @@ test "an angle of any size reads back in both units" {
     expect reads_back(Latitude.from_radians(radians), degrees, radians)
   }
 }
+
+// Callers rely on these bits, and everything else is worked out from them.
+test "a latitude's own angle keeps its bits, going in and coming out" {
+  var checksum: u64 = 0
+  ordinary = List.filled_by(901, i => F64(i) / 10.0)
+  tiny = List.filled_by(1_076, bits => F64(1.3).ldexp(-bits))
+  for angle in ordinary + tiny + tiny[..50].map(distance => 90.0 - distance) {
+    for at in [Latitude.from_degrees(angle), Latitude.from_radians(angle.to_radians())] {
+      Parallel { sine, cosine, height } = at.parallel
+      for n in [sine.mantissa, sine.scale, cosine.mantissa, cosine.scale, height] {
+        checksum = checksum *% 1_000_003 +% u64.wrap(n)
+      }
+
+      for x in [at.degrees(), at.radians(), at.mirrored().degrees(), at.mirrored().radians()] {
+        checksum = checksum *% 1_000_003 +% x.bits()
+      }
+    }
+  }
+
+  expect checksum == 10_144_944_272_215_714_624
+}
