@@ -34,17 +34,7 @@ pub fn Latitude.from_degrees(degrees: F64) -> Latitude fails Refusal {
   angle = degrees.abs()
   if not (angle <= 90.0) { fail :bad_latitude }
 
-  // A tiny angle is its own sine, and could underflow if it were converted as a float.
-  sine = if angle < 1e-100 {
-    Scaled.from_float(angle).times(radians_per_degree)
-  } else {
-    ratio(angle.to_radians().sin())
-  }
-
-  // Near a pole this subtraction is exact, so a small cosine keeps all of its digits.
-  cosine = if angle > 45.0 { (90.0 - angle).to_radians().sin() } else { angle.to_radians().cos() }
-  parallel = Parallel.new(sine, ratio(cosine), angle == 90.0)
-  Latitude { parallel, is_south: degrees < 0.0 }
+  Latitude { parallel: Parallel.from_degrees(angle, 90.0 - angle), is_south: degrees < 0.0 }
 }
 
 // Takes -pi/2 to pi/2, with north positive. No float is exactly pi/2, so this can't give a pole.
@@ -58,6 +48,26 @@ pub fn Latitude.from_radians(radians: F64) -> Latitude fails Refusal {
 
   parallel = Parallel.new(ratio(angle.sin()), ratio(angle.cos()), false)
   Latitude { parallel, is_south: radians < 0.0 }
+}
+
+// Takes the angle from the north pole, 0 to 180. Both ends are exactly the poles, and 90 is exactly
+// the equator.
+pub fn Latitude.from_colatitude_degrees(degrees: F64) -> Latitude fails Refusal {
+  if not (0.0 <= degrees <= 180.0) { fail :bad_latitude }
+
+  parallel = Parallel.from_degrees((90.0 - degrees).abs(), min(degrees, 180.0 - degrees))
+  Latitude { parallel, is_south: degrees > 90.0 }
+}
+
+// Takes the angle from the north pole, 0 to pi. Zero is exactly that pole. No float is exactly pi/2
+// or pi, so this can't give the equator or the south pole.
+pub fn Latitude.from_colatitude_radians(radians: F64) -> Latitude fails Refusal {
+  if not (0.0 <= radians <= pi) { fail :bad_latitude }
+
+  // Subtracting from pi/2 would lose a small angle's digits. That float is just north of the
+  // equator.
+  parallel = Parallel.new(ratio(radians.cos().abs()), ratio(radians.sin()), radians == 0.0)
+  Latitude { parallel, is_south: radians > pi / 2.0 }
 }
 
 // Takes the sine and the cosine of a latitude that's in the north or on the equator, and isn't the
@@ -94,6 +104,22 @@ pub fn Latitude.degrees(self) -> F64 {
 pub fn Latitude.radians(self) -> F64 {
   angle = @parallel.sine.to_float().atan2(@parallel.cosine.to_float())
   if @is_south { -angle } else { angle }
+}
+
+// Takes two angles that add up to 90. The smaller has to be exact, so that a small sine or cosine
+// keeps all of its digits, and the larger may have been rounded.
+fn Parallel.from_degrees(to_equator: F64, to_pole: F64) -> Parallel {
+  cosine = if to_equator > 45.0 { sine_of(to_pole) } else { ratio(to_equator.to_radians().cos()) }
+  Parallel.new(sine_of(to_equator), cosine, to_pole == 0.0)
+}
+
+fn sine_of(degrees: F64) -> Ratio {
+  // A tiny angle is its own sine, and could underflow if it were converted as a float.
+  if degrees < 1e-100 {
+    Scaled.from_float(degrees).times(radians_per_degree)
+  } else {
+    ratio(degrees.to_radians().sin())
+  }
 }
 
 // The height comes from the smaller of the two, whose square has the smaller error.

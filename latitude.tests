@@ -171,3 +171,90 @@ test "a latitude's own angle keeps its bits, going in and coming out" {
 
   expect checksum == 10_144_944_272_215_714_624
 }
+
+test "a colatitude is a right angle less the latitude" {
+  expect (Latitude.from_colatitude_degrees(60.0).degrees() - 30.0).abs() < 1e-13
+  expect (Latitude.from_colatitude_degrees(135.0).degrees() + 45.0).abs() < 1e-13
+  expect (Latitude.from_colatitude_radians(2.0).radians() + 0.42920367320510338).abs() < 1e-13
+}
+
+test "a colatitude outside its range is refused like a latitude beyond a pole" {
+  bad = each(-5e-324, -0.5, -1.0, 181.0, 1e300, F64.infinity(), -F64.infinity(), F64.nan())
+  expect Latitude.from_colatitude_degrees(each(bad, 180.00000000000003)) fails :bad_latitude
+  expect Latitude.from_colatitude_radians(each(bad, 3.1415926535897936, 3.2)) fails :bad_latitude
+}
+
+test "any float gives a latitude as a colatitude, or is refused" (bits: u64, sign: Bool) {
+  angle = F64.from_bits(bits % F64(200).bits()) * if sign { 1.0 } else { -1.0 }
+  expect (Latitude.from_colatitude_degrees(angle) succeeds) == (0.0 <= angle <= 180.0)
+  expect (Latitude.from_colatitude_radians(angle) succeeds) == (0.0 <= angle <= pi)
+}
+
+test "a colatitude's ends and middle are exact" {
+  zero = each(0.0, -0.0)
+  expect Latitude.from_colatitude_degrees(zero) == Latitude.from_degrees(90.0)
+  expect Latitude.from_colatitude_radians(zero) == Latitude.from_degrees(90.0)
+  expect Latitude.from_colatitude_degrees(90.0) == Latitude.from_degrees(0.0)
+  expect Latitude.from_colatitude_degrees(180.0) == Latitude.from_degrees(-90.0)
+}
+
+test "the floats nearest pi/2 and pi are just short of the equator and the south pole" {
+  middle = Latitude.from_colatitude_radians(pi / 2.0)
+  expect (middle.radians() / half_pi_error - 1.0).abs() < 6e-16
+  expect Latitude.from_colatitude_radians(1.5707963267948968).radians() < 0.0
+
+  end = Latitude.from_colatitude_radians(pi)
+  expect end.is_south and keeps_its_digits(end.parallel.cosine, 2.0 * half_pi_error)
+}
+
+// Adding 256 and taking it off again leaves few enough digits for exact subtractions.
+test "a colatitude gives the very same latitude as an exact subtraction does" {
+  for hundredths in 0..=18_000 {
+    degrees = F64(hundredths) / 100.0 + 256.0 - 256.0
+    at = Latitude.from_colatitude_degrees(degrees)
+    expect at == Latitude.from_degrees(90.0 - degrees)
+    expect at.mirrored() == Latitude.from_colatitude_degrees(180.0 - degrees)
+  }
+}
+
+test "a colatitude in either unit agrees with the float functions" {
+  for tenths in 0..=1_800 {
+    degrees = F64(tenths) / 10.0
+    radians = degrees.to_radians()
+    for at in [
+      Latitude.from_colatitude_degrees(degrees),
+      Latitude.from_colatitude_radians(radians),
+    ] {
+      sign = if at.is_south { -1.0 } else { 1.0 }
+      expect (sign * at.parallel.sine.to_float() - radians.cos()).abs() < 5e-16
+      expect (at.parallel.cosine.to_float() - radians.sin()).abs() < 5e-16
+      expect has_exact_height(at.parallel)
+    }
+  }
+}
+
+// So it keeps its digits, as the sine is tested to.
+test "a cosine beside the north pole is the sine that's as far from the equator" {
+  for bits in 1..=1_074 {
+    angle = F64(1.3).ldexp(-bits)
+    expect Latitude.from_colatitude_degrees(angle).parallel.cosine
+      == Latitude.from_degrees(angle).parallel.sine
+    expect Latitude.from_colatitude_radians(angle).parallel.cosine
+      == Latitude.from_radians(angle).parallel.sine
+  }
+}
+
+test "radians of colatitude keep their digits beside the equator and the south pole" {
+  distance = each(1.0, 1.3, 1.9).ldexp(-each(2..=54))
+  low = pi - distance
+  expect keeps_its_digits(
+    Latitude.from_colatitude_radians(low).parallel.cosine,
+    plain_sine(pi - low + 2.0 * half_pi_error),
+  )
+
+  middle = pi / 2.0 + each(distance, -distance)
+  expect keeps_its_digits(
+    Latitude.from_colatitude_radians(middle).parallel.sine,
+    plain_sine((pi / 2.0 - middle + half_pi_error).abs()),
+  )
+}
