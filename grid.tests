@@ -52,6 +52,27 @@ test "the largest HEALPix grid begins beside the pole" {
   expect (Grid.healpix(65_536).rings[0].latitude.radians() - 1.5707838680457979).abs() < 1e-15
 }
 
+test "HEALPix of side 2 gives its first and last colatitudes" {
+  rings = Grid.healpix(2).rings
+  expect (rings[0].latitude.colatitude_radians() - 0.41113786232234771).abs() < 1e-15
+  expect (rings[6].latitude.colatitude_radians() - 2.7304547912674455).abs() < 1e-15
+}
+
+test "the largest HEALPix grid's first colatitude keeps its digits" {
+  radians = 2.0 * (1.0 / 65_536.0 / F64(6).sqrt()).asin()
+  first = Grid.healpix(65_536).rings[0].latitude
+  expect (first.colatitude_radians() / radians - 1.0).abs() < 1e-15
+  expect (first.colatitude_degrees() / radians.to_degrees() - 1.0).abs() < 1e-15
+}
+
+test "a grid's colatitudes are a right angle less its latitudes" {
+  for ring in each(Grid.healpix(100), Grid.gauss_legendre(500)).rings {
+    at = ring.latitude
+    expect (at.colatitude_degrees() - (90.0 - at.degrees())).abs() < 1e-13
+    expect (at.colatitude_radians() - (pi / 2.0 - at.radians())).abs() < 1e-15
+  }
+}
+
 test "a HEALPix side outside 1 to 65,536 is refused" {
   side = each(0, 65_537, -1, Int.max_value(), Int.min_value())
   expect Grid.healpix(side) fails :bad_side(given) and given == side

@@ -85,17 +85,7 @@ pub fn Latitude.is_pole(self) -> Bool { @parallel.cosine.is_zero() }
 
 // Returns -90 to 90, with north positive. It may differ from the angle that was given by rounding.
 pub fn Latitude.degrees(self) -> F64 {
-  (sine, cosine) = (@parallel.sine.to_float(), @parallel.cosine.to_float())
-
-  // These undo the three cases of `from_degrees`.
-  angle = if sine < 1e-100 {
-    @parallel.sine.times(degrees_per_radian).to_float()
-  } else if sine > cosine {
-    90.0 - cosine.atan2(sine).to_degrees()
-  } else {
-    sine.atan2(cosine).to_degrees()
-  }
-
+  angle = degrees_of(@parallel.sine, @parallel.cosine)
   if @is_south { -angle } else { angle }
 }
 
@@ -104,6 +94,35 @@ pub fn Latitude.degrees(self) -> F64 {
 pub fn Latitude.radians(self) -> F64 {
   angle = @parallel.sine.to_float().atan2(@parallel.cosine.to_float())
   if @is_south { -angle } else { angle }
+}
+
+// Returns the angle from the north pole, 0 to 180. It may differ from the angle that was given by
+// rounding.
+pub fn Latitude.colatitude_degrees(self) -> F64 {
+  // Subtracting the latitude from 90 would lose a small angle's digits.
+  to_pole = degrees_of(@parallel.cosine, @parallel.sine)
+  if @is_south { 180.0 - to_pole } else { to_pole }
+}
+
+// Returns the angle from the north pole, 0 to pi. It may differ from the angle that was given by
+// rounding.
+pub fn Latitude.colatitude_radians(self) -> F64 {
+  sine = @parallel.sine.to_float()
+  @parallel.cosine.to_float().atan2(if @is_south { -sine } else { sine })
+}
+
+// Returns the angle from 0 to 90 that has this sine and cosine.
+fn degrees_of(sine: Ratio, cosine: Ratio) -> F64 {
+  (y, x) = (sine.to_float(), cosine.to_float())
+
+  // These undo the three cases of `Parallel.from_degrees`.
+  if y < 1e-100 {
+    sine.times(degrees_per_radian).to_float()
+  } else if y > x {
+    90.0 - x.atan2(y).to_degrees()
+  } else {
+    y.atan2(x).to_degrees()
+  }
 }
 
 // Takes two angles that add up to 90. The smaller has to be exact, so that a small sine or cosine

@@ -258,3 +258,63 @@ test "radians of colatitude keep their digits beside the equator and the south p
     plain_sine((pi / 2.0 - middle + half_pi_error).abs()),
   )
 }
+
+test "a latitude and its mirror image read back as colatitudes" {
+  at = Latitude.from_degrees(-45.0)
+  expect (at.colatitude_degrees() - 135.0).abs() < 1e-13
+  expect (at.colatitude_radians() - 2.3561944901923449).abs() < 1e-13
+  expect (at.mirrored().colatitude_degrees() - 45.0).abs() < 1e-13
+  expect (Latitude.from_colatitude_radians(2.0).colatitude_degrees() - 114.59155902616464).abs()
+    < 1e-13
+}
+
+test "the poles and the equator read back as exact colatitudes, with no negative zero" {
+  (latitude, degrees, radians) = each((90.0, 0.0, 0.0), (0.0, 90.0, pi / 2.0), (-90.0, 180.0, pi))
+  at = each(
+    Latitude.from_degrees(latitude),
+    Latitude.from_degrees(-latitude).mirrored(),
+    Latitude.from_colatitude_radians(radians),
+  )
+  expect at.colatitude_degrees().bits() == degrees.bits()
+  expect at.colatitude_radians().bits() == radians.bits()
+}
+
+test "the colatitudes beside a pole don't read back as that pole" {
+  degrees = each(5e-324, 179.99999999999997)
+  expect Latitude.from_colatitude_degrees(degrees).colatitude_degrees() == degrees
+  radians = each(5e-324, 3.1415926535897927)
+  expect Latitude.from_colatitude_radians(radians).colatitude_radians() == radians
+}
+
+fn has_colatitude(at: Latitude, degrees: F64, radians: F64) -> Bool {
+  (at.colatitude_degrees() - degrees).abs() <= 6e-16 * degrees
+    and (at.colatitude_radians() - radians).abs() <= 6e-16 * radians
+}
+
+test "a colatitude of any size reads back in both units" {
+  ordinary = List.filled_by(18_001, i => F64(i) / 100.0)
+  tiny = List.filled_by(1_000, bits => F64(1.3).ldexp(-bits))
+  for degrees in ordinary + tiny + tiny[..50].map(distance => 180.0 - distance) {
+    radians = degrees.to_radians()
+    expect has_colatitude(Latitude.from_colatitude_degrees(degrees), degrees, radians)
+    expect has_colatitude(Latitude.from_colatitude_radians(radians), degrees, radians)
+  }
+}
+
+test "any latitude's colatitude is in range, and a right angle less its own angle" {
+  ordinary = List.filled_by(901, i => F64(i) / 10.0)
+  tiny = List.filled_by(1_076, bits => F64(1.3).ldexp(-bits))
+  for degrees in ordinary + tiny + tiny[..50].map(distance => 90.0 - distance) {
+    made = [
+      Latitude.from_degrees(degrees),
+      Latitude.from_radians(degrees.to_radians()),
+      Latitude.from_colatitude_degrees(degrees),
+      Latitude.from_colatitude_radians(degrees.to_radians()),
+    ]
+    for at in made + made.map(north => north.mirrored()) {
+      expect 0.0 <= at.colatitude_degrees() <= 180.0 and 0.0 <= at.colatitude_radians() <= pi
+      expect (at.colatitude_degrees() - (90.0 - at.degrees())).abs() < 1e-13
+      expect (at.colatitude_radians() - (pi / 2.0 - at.radians())).abs() < 1e-15
+    }
+  }
+}
