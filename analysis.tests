@@ -6,7 +6,10 @@ import ./plain { Point }
 data Sky { rings: List<Ring> = [], weights: List<F64> = [], values: List<List<F64>> = [] }
 
 fn Sky.add(edit self, degrees: F64, weight: F64, values: [F64], longitude: F64 = 0.0) {
-  latitude = Latitude.from_degrees(degrees)
+  @add_at(Latitude.from_degrees(degrees), weight, values, longitude)
+}
+
+fn Sky.add_at(edit self, latitude: Latitude, weight: F64, values: [F64], longitude: F64 = 0.0) {
   @rings.push(Ring { latitude, points: values.size, first_longitude_radians: longitude })
   @weights.push(weight)
   @values.push(copy values)
@@ -442,4 +445,37 @@ test "a huge ring on the equator doesn't hide a tiny one, in the odd harmonics" 
   var sky = copy tiny
   sky.add(0.0, 1.0, [1e300])
   expect sky.analysed(1).get(1, 0) == tiny.analysed(1).get(1, 0)
+}
+
+test "rings at colatitudes give their sums" {
+  var sky = Sky {}
+  sky.add_at(Latitude.from_colatitude_degrees(60.0), 2.0, [1.0, 2.0, 4.0], 0.5)
+  sky.add_at(Latitude.from_colatitude_degrees(150.0), -0.5, [3.0])
+  pattern = sky.analysed(4)
+  expect is_near(pattern.get(0, 0), 3.5261848971734768)
+  expect is_near(pattern.get(2, 1), 0.1169330997082133, -1.6584785104034778)
+}
+
+// Y(1, 1) is in proportion to so small an angle. The ring's values add up to zero, so order 0
+// doesn't overflow. The pole has the same height, and adds nothing above order 0.
+test "a ring at the smallest colatitudes counts in full" {
+  degrees = each(5e-324, 1e-310, 1e-200, 1e-110)
+  var sky = one_point(90.0, 1.0, 1.0)
+  sky.add_at(Latitude.from_colatitude_degrees(degrees), 1e200, [1e200, -1e200])
+  pattern = sky.analysed(100_000, 0, 1)
+  expected = -2.0 * (degrees * 1e200) * 1e200 * (tau / 360.0) * (0.75 / tau).sqrt()
+  expect is_near(pattern.get(1, 1) / expected, 1.0)
+  expect sky.analysed(100_000, 99_999).get(100_000, 99_999) == Complex {}
+}
+
+test "rings that differ only in a tiny colatitude give the same bits in any order" (seed: u32) {
+  var rng = random.new(seed), sky = Sky {}
+  for _ in 0..12 {
+    sky.add_at(Latitude.from_colatitude_radians(1e-100 * rng.float()), 0.3, [0.7])
+  }
+
+  var picks = List.filled_by(12, i => i)
+  rng.shuffle(edit picks)
+  expect all_bits(sky.picked(picks).analysed(3, refinements: 1))
+    == all_bits(sky.analysed(3, refinements: 1))
 }

@@ -157,3 +157,41 @@ test "a harmonic that's unsupported or doesn't exist is refused" {
   expect value_at(Int.max_value(), Int.min_value(), 10.0) fails :degree_too_high(_)
   expect value_at(4, 5, 10.0) fails :no_such_harmonic(4, 5)
 }
+
+test "a harmonic has its value at a colatitude" {
+  (degree, order, at, expected) = each(
+    (2, 1, Latitude.from_colatitude_degrees(60.0), -0.33452327177864458),
+    (3, 0, Latitude.from_colatitude_degrees(60.0), -0.32652929101635097),
+    (2, 1, Latitude.from_colatitude_degrees(135.0), 0.38627420202318958),
+    (3, 2, Latitude.from_colatitude_radians(2.0), -0.35164402771857255),
+    (3, 0, Latitude.from_colatitude_degrees(0.0), 0.74635266518023078),
+    (3, 0, Latitude.from_colatitude_degrees(-0.0), 0.74635266518023078),
+    (3, 0, Latitude.from_colatitude_radians(0.0), 0.74635266518023078),
+    (3, 0, Latitude.from_colatitude_degrees(180.0), -0.74635266518023078),
+  )
+  expect (harmonic(degree, order, at).to_float() - expected).abs() < 1e-13
+}
+
+test "the highest degree has its value at a colatitude" {
+  value = harmonic(100_000, 30_000, Latitude.from_colatitude_degrees(19.0))
+  expect (value.to_float() + 0.604547985655).abs() < 1e-9
+}
+
+expect harmonic(1, 0, Latitude.from_colatitude_degrees(90.0)).is_zero()
+
+// The numbers are from the hypergeometric series, with 300 bits. All but the last three are closer
+// to a pole than a latitude's own angle can be.
+test "a harmonic keeps its digits at any colatitude beside a pole" {
+  (degree, order, at, expected) = each(
+    (1, 1, Latitude.from_colatitude_degrees(5e-324), "-2.979221e-326"),
+    (100_000, 1, Latitude.from_colatitude_degrees(5e-324), "-5.439329e-319"),
+    (100_000, 30_000, Latitude.from_colatitude_degrees(5e-324), "5.497849e-9732448"),
+    (100_000, 100_000, Latitude.from_colatitude_degrees(5e-324), "8.493191e-32506434"),
+    (100_000, 30_000, Latitude.from_colatitude_degrees(1e-20), "1.586669e-633261"),
+    (100_000, 100_000, Latitude.from_colatitude_radians(5e-324), "1.557083e-32330621"),
+    (100_000, 1, Latitude.from_colatitude_radians(1e-10), "-6.307879e-4"),
+    (100_000, 100_000, Latitude.from_colatitude_radians(pi), "6.483292e-1591199"),
+    (100_000, 100_000, Latitude.from_colatitude_degrees(179.99999999999997), "3.040147e-1530447"),
+  )
+  expect "{harmonic(degree, order, at)}" == expected
+}

@@ -358,3 +358,30 @@ test "large coefficients are accepted at the highest degree" {
   for degree in order..=100_000 { coefficients.set(degree, order, size) }
   expect evaluate(coefficients, [0.0, 0.2, 59.0, 90.0].map(angle => ring_at(angle, 3))) succeeds
 }
+
+test "a ring at a colatitude has its values" {
+  ring = Ring { latitude: Latitude.from_colatitude_radians(2.0), points: 4 }
+  values = harmonics.evaluate(only(3, 1, 0.25, -1.0), [ring])[0]
+  (first, second) = (0.019705106368166591, 0.078820425472666364)
+  for j, expected in [first, second, -first, -second] {
+    expect (values[j] - expected).abs() < 1e-13
+  }
+}
+
+// These all have the pole's height. Y(2, 1) is in proportion to so small an angle.
+test "rings at the smallest colatitudes keep their own values" {
+  for degrees in [5e-324, 1e-310, 1e-200, 1e-20] {
+    at = Latitude.from_colatitude_degrees(degrees)
+    rings =
+      [at, Latitude.from_degrees(90.0), at.mirrored()].map(latitude => Ring { latitude, points: 1 })
+    values = harmonics.evaluate(only(2, 1, 1e270), rings).flatten()
+    expected = -degrees * 1e270 * (tau / 360.0) * (15.0 / tau).sqrt()
+    expect (values[0] / expected - 1.0).abs() < 1e-14
+    expect values[1] == 0.0 and values[2] == -values[0]
+  }
+}
+
+test "the lowest starting term of all is zero on a ring" {
+  ring = Ring { latitude: Latitude.from_colatitude_degrees(5e-324), points: 2 }
+  expect harmonics.evaluate(only(100_000, each(30_000, 100_000), 1e280), [ring]) == [[0.0, 0.0]]
+}
