@@ -53,15 +53,26 @@ pub fn Latitude.from_radians(radians: F64) -> Latitude fails Refusal {
 // Takes the angle from the north pole, 0 to 180. Both ends are exactly the poles, and 90 is exactly
 // the equator.
 pub fn Latitude.from_colatitude_degrees(degrees: F64) -> Latitude fails Refusal {
+  claim succeeds == (0.0 <= degrees <= 180.0)
+  claim succeeds or fails :bad_latitude
+  claim if succeeds { result.is_pole() == (degrees == 0.0 or degrees == 180.0) }
+  claim if succeeds { result.is_south == (degrees > 90.0) }
+
   if not (0.0 <= degrees <= 180.0) { fail :bad_latitude }
 
-  parallel = Parallel.from_degrees((90.0 - degrees).abs(), min(degrees, 180.0 - degrees))
-  Latitude { parallel, is_south: degrees > 90.0 }
+  is_south = degrees > 90.0
+  to_pole = if is_south { 180.0 - degrees } else { degrees }
+  Latitude { parallel: Parallel.from_degrees((90.0 - degrees).abs(), to_pole), is_south }
 }
 
 // Takes the angle from the north pole, 0 to pi. Zero is exactly that pole. No float is exactly pi/2
 // or pi, so this can't give the equator or the south pole.
 pub fn Latitude.from_colatitude_radians(radians: F64) -> Latitude fails Refusal {
+  claim succeeds == (0.0 <= radians <= pi)
+  claim succeeds or fails :bad_latitude
+  claim if succeeds { result.is_pole() == (radians == 0.0) }
+  claim if succeeds { result.is_south == (radians > pi / 2.0) }
+
   if not (0.0 <= radians <= pi) { fail :bad_latitude }
 
   // Subtracting from pi/2 would lose a small angle's digits. That float is just north of the
@@ -128,6 +139,8 @@ fn degrees_of(sine: Ratio, cosine: Ratio) -> F64 {
 // Takes two angles that add up to 90. The smaller has to be exact, so that a small sine or cosine
 // keeps all of its digits, and the larger may have been rounded.
 fn Parallel.from_degrees(to_equator: F64, to_pole: F64) -> Parallel {
+  claim result.cosine.is_zero() == (to_pole == 0.0)
+
   cosine = if to_equator > 45.0 { sine_of(to_pole) } else { ratio(to_equator.to_radians().cos()) }
   Parallel.new(sine_of(to_equator), cosine, to_pole == 0.0)
 }

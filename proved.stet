@@ -53,6 +53,15 @@ pub fn starting_term_survives_at_any_angle(order: Int, degrees: F64, radians: F6
     and harmonic(order, order, Latitude.from_radians(radians)).mantissa != 0
 }
 
+pub fn starting_term_survives_at_any_colatitude(order: Int, degrees: F64, radians: F64) -> Bool {
+  require 0 <= order <= 100_000, 0.0 < degrees < 180.0, 0.0 < radians <= pi
+
+  claim succeeds and result
+
+  harmonic(order, order, Latitude.from_colatitude_degrees(degrees)).mantissa != 0
+    and harmonic(order, order, Latitude.from_colatitude_radians(radians)).mantissa != 0
+}
+
 // A ring has the same bits in any two calls, whatever else they ask for and in whatever order.
 pub proof fn other_rings_change_no_bits(
   pattern: Coefficients,
