@@ -46,6 +46,8 @@ demo/main.stet is a longer example, which draws a small sky.
 | Call | What it does |
 |-|-|
 | `Latitude.from_degrees(x)`, `from_radians(x)` | Makes a latitude, with north positive. It has `mirrored()` and `is_pole()`, and `degrees()` and `radians()` read it back, to within rounding. |
+| `Latitude.from_colatitude_degrees(x)`, `from_colatitude_radians(x)` | Makes a latitude from its angle from the north pole, which is 0 to 180 or 0 to `pi`. So 60 degrees is latitude 30. |
+| `latitude.colatitude_degrees()`, `colatitude_radians()` | Read any latitude back as that angle, to within rounding and always in that range. |
 | `harmonic(degree, order, latitude)` | Returns one harmonic at longitude zero, as a `Scaled`. That's `mantissa * 256^scale`, and it has `log10()`, and `to_float()` for the nearest float. |
 | `Coefficients.new()`, `set(degree, order, re, im)`, `get(degree, order)` | Holds a pattern. A supported harmonic that isn't set reads as zero. |
 | `Ring { latitude, points, first_longitude_radians }` | Describes any number of evenly spaced points, going east from a longitude that's 0 by default. |
@@ -64,9 +66,9 @@ name read as zero. HEALPix sums are only approximate, so you can ask for refinem
 pattern so far, analyses what that leaves of the map, and adds the result.
 
 A call fails with a `Refusal` for a degree above `max_degree`, an order outside 0 to the degree, a
-latitude beyond a pole, a number that isn't finite, an imaginary part at order 0, or a sum that
-overflows. In `evaluate` that takes coefficients above 1e280, and can happen even if the true values would
-fit. A refinement evaluates, so the same goes for it. Without one, `analyse` overflows only if a
+latitude or colatitude beyond a pole, a number that isn't finite, an imaginary part at order 0, or a sum
+that overflows. In `evaluate` that takes coefficients above 1e280, and can happen even if the true values
+would fit. A refinement evaluates, so the same goes for it. Without one, `analyse` overflows only if a
 coefficient, or a term of its sum, is too large for a float.
 
 A grid of any other size is refused too. So are a lowest order above the highest, negative refinements, and
@@ -133,6 +135,9 @@ latitude at a time, and they're proved to match it bit for bit. `analyse` has no
   true of it and of the ring that it names. A bad degree or order gets the same reason as in the other
   calls. It refuses a good request only as an overflow, and when that happens is only tested. Every
   harmonic that wasn't asked for reads as zero.
+- **Colatitudes.** Just those in their range are accepted, and the rest are refused as `:bad_latitude`.
+  Zero and 180 degrees are poles. No other is, however close, so its starting terms survive. Just those
+  above 90 degrees, or above `pi / 2.0`, are in the south. Where else they lie is only tested.
 - **Grids.** Each accepts just the sizes above, and has the right number of rings and weights. Each ring
   after the middle is the exact mirror image of one before it, with the same points and weight. Where the
   rings lie, and what their points and weights are, is only tested.
@@ -154,15 +159,15 @@ latitude at a time, and they're proved to match it bit for bit. `analyse` has no
 - The proof that odd rings are opposite supposes that `-a + -b` is exactly `-(a + b)`. IEEE 754 says so,
   but the prover doesn't know it, so that's only tested.
 - They take Stet's own libraries and threads as correct, and suppose that memory doesn't run out.
-- `stet add` reports 3 calls of `panic`, 70 guards and a loop, since it doesn't use these proofs. The
+- `stet add` reports 3 calls of `panic`, 73 guards and a loop, since it doesn't use these proofs. The
   ones that aren't ruled out are in making a grid, in making or reading a latitude, and in `Scaled`'s
   `to_float`, `log10` and printing.
 
 ## What's checked on every call
 
-- The prover can't follow `sin` or `cos`. So a new latitude checks that its cosine is zero at ±90 degrees
-  and nowhere else, and that its numbers are in range. It would panic if they weren't, and no test has
-  made it.
+- The prover can't follow `sin` or `cos`. So a new latitude checks that its cosine is zero at an angle
+  that's exactly a pole and nowhere else, and that its numbers are in range. It would panic if they
+  weren't, and no test has made it. What's proved about poles rests on this check.
 - `evaluate` checks that its values are finite, and `analyse` that its coefficients are. They refuse them
   otherwise.
 
@@ -179,7 +184,11 @@ latitude at a time, and they're proved to match it bit for bit. `analyse` has no
   enough.
 - Nothing underflows on the way to a ring. A value that a float can only just hold is as close as that
   float can be, whether it's the harmonics or the coefficients that are tiny.
-- A latitude's sine and cosine keep their digits, however close it is to the equator or a pole.
+- A latitude's sine and cosine keep their digits, however close it is to the equator or a pole. That
+  goes for one from a colatitude too, down to the smallest float, which shows in harmonics, rings and
+  analysis.
+- A colatitude gives the latitude that's a right angle less it, and 90 degrees is exactly the equator. Any
+  latitude reads back as a colatitude that's in range, and a small one keeps its digits.
 - An order whose coefficients are all 1e280 doesn't overflow. Larger ones give the true values or a
   refusal.
 - A program that evaluates all 100,001 orders on 1,024 rings grows by less than 300 MB.
