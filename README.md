@@ -112,56 +112,65 @@ pattern. Running out of memory isn't a `Refusal`, and stops the program.
 
 ## What's proved
 
-The laws that compare calls are in proved.stet. model.stet says what `harmonic` and `evaluate` work out, a
-latitude at a time, and they're proved to match it bit for bit. `analyse` has no such model.
+These rules are proved for every input. That the numbers are the true harmonics and coefficients is only
+tested.
 
-- **Starting terms survive.** An order's starting term is zero only at a pole, where it should be.
-  `harmonic` and the vector code in `evaluate` start from that same term, and run the same recurrence. A
-  term is rescaled only when it leaves the band, and is then still far from zero. That it goes on to show
-  in a ring's values is only tested.
+`harmonic` and `evaluate` are also proved to match a model, bit for bit. That's a simple version of them in
+model.stet, which takes one latitude at a time. `analyse` has no model. The rules that compare two calls
+are in proved.stet.
+
+- **Starting terms survive.** The starting term of order m is Y(m, m), and it's zero only at a pole, where
+  it should be. `harmonic` and `evaluate` start from that same term, and run the same recurrence. A term is
+  rescaled only when it leaves its safe band, and is then still far from zero. That it goes on to show in
+  higher degrees, in a ring's values and in analysed coefficients is only tested.
 - **Mirrored latitudes agree.** `harmonic` gives exactly the same value at `latitude.mirrored()` if
   degree + order is even, and exactly the opposite one if it's odd. So does `evaluate`, at every point of
-  a ring, for one harmonic or any pattern of harmonics that are all even or all odd. Negating an angle
-  other than zero gives the mirrored latitude.
+  two rings that differ in nothing else, for one harmonic or any pattern of harmonics that are all even or
+  all odd. `from_degrees(-x)` is the mirror image of `from_degrees(x)` for any x but zero, and likewise in
+  radians. There's no such rule for colatitudes: 0.1 and 179.9 degrees round differently, so use
+  `mirrored()` for an exact pair.
 - **Ring order changes no bits.** A ring's values depend only on the pattern and that ring, whatever else
   is asked for and in whatever order. Rings that were accepted are never refused for being reordered,
   repeated or fewer. `analyse` gives the same bits for the same rings, weights and values in any order,
   with any number of refinements, or else it refuses them in every order.
 - **Refusals.** `harmonic`, `set` and `get` refuse every degree above 100,000 and every order outside 0 to
-  the degree, all with the same reason. They and the latitudes refuse nothing but what's listed above.
-  `evaluate` refuses only if some ring's first longitude isn't finite, or the model overflows on it. How
-  large a pattern that takes is only tested.
-- **Analysis.** `analyse` refuses each of the bad requests that are listed above, for a reason that's
-  true of it and of the ring that it names. A bad degree or order gets the same reason as in the other
-  calls. It refuses a good request only as an overflow, and when that happens is only tested. Every
-  harmonic that wasn't asked for reads as zero.
-- **Colatitudes.** Just those in their range are accepted, and the rest are refused as `:bad_latitude`.
-  Zero and 180 degrees are poles. No other is, however close, so its starting terms survive. Just those
-  above 90 degrees, or above `pi / 2.0`, are in the south. Where else they lie is only tested.
+  the degree, all with the same reason. They, and the calls that make a latitude, refuse nothing but what's
+  listed under "Using it". `evaluate` refuses only if a ring's first longitude isn't finite, or its sums
+  overflow. That coefficients up to 1e280 don't overflow is only tested.
+- **Analysis.** `analyse` refuses each bad request that's listed there. It gives a true reason, and blames
+  only a ring that has that fault. A bad degree or order gets the same reason as in the other calls. It
+  refuses a good request only as an overflow, and when that happens is only tested. Every harmonic that
+  wasn't asked for reads as zero.
+- **Colatitudes.** Those in range are accepted, and the rest are refused as `:bad_latitude`. A colatitude
+  is in the south just if it's above 90 degrees, or above `pi / 2.0` radians. The only poles are zero and
+  180 degrees, so starting terms survive at every other colatitude, even `pi` radians. That rests on a
+  check that's made on every call (see below). A colatitude's exact place, and reading one back, are only
+  tested.
 - **Grids.** Each accepts just the sizes above, and has the right number of rings and weights. Each ring
   after the middle is the exact mirror image of one before it, with the same points and weight. Where the
   rings lie, and what their points and weights are, is only tested.
 - **Patterns.** A new one is all zeros. `set` changes only the coefficient that it names, or nothing if
   it's refused.
-- **Memory.** The numbers that a batch of rings needs for each order at each latitude fit the limit
-  above, on any number of cores, in `evaluate` and in `analyse`. That's a count of their bytes. What the
-  allocator adds, and that each batch is freed before the next, is only tested.
+- **Memory.** In `evaluate` and `analyse`, what one batch of rings needs for each order at each latitude
+  comes to at most 300 MB, or the pattern's size if that's larger, on any number of cores. The proof counts
+  the bytes of those numbers. What the allocator adds, and that each batch is freed before the next, is
+  only tested.
 - **No crashes.** `harmonic`, `evaluate` and `analyse` always end and never panic, so no index is out of
   range and no checked sum or product overflows. `set` and `get` never panic either. Each ring gets as
   many values as it has points.
 
 ### Where the proofs stop
 
-- They don't say that the model gives the true harmonics. It also shares some code with the package:
-  `Scaled` and complex arithmetic, the starting term, the recurrence's constants and product, the factor
-  that keeps a ring clear of underflow, the last scaling of a sum, the Fourier tables and bit reversal,
-  and taking whole turns off a longitude. Whether those give the right numbers is only tested.
+- The model shares some code with the package, so a mistake there would be in both. That code is `Scaled`
+  and complex arithmetic, the starting term, the recurrence's constants and product, the factor that keeps
+  a ring clear of underflow, the last scaling of a sum, the Fourier tables and bit reversal, and taking
+  whole turns off a longitude.
 - The proof that odd rings are opposite supposes that `-a + -b` is exactly `-(a + b)`. IEEE 754 says so,
   but the prover doesn't know it, so that's only tested.
-- They take Stet's own libraries and threads as correct, and suppose that memory doesn't run out.
-- `stet add` reports 3 calls of `panic`, 73 guards and a loop, since it doesn't use these proofs. The
-  ones that aren't ruled out are in making a grid, in making or reading a latitude, and in `Scaled`'s
-  `to_float`, `log10` and printing.
+- The proofs take Stet's own libraries and threads as correct, and suppose that memory doesn't run out.
+- It's only tested that these never panic: making a grid, making or reading a latitude, and `Scaled`'s
+  `to_float`, `log10` and printing. `stet add` warns of more (3 calls of `panic`, 73 guards and a loop),
+  since it doesn't use these proofs.
 
 ## What's checked on every call
 
