@@ -413,6 +413,44 @@ test "a refinement adds the analysis of what's left, in any order of rings" (see
   expect refined.get(5, 0).im == 0.0
 }
 
+// Returns the map of a(3, 1) = 0.25 - 1i on HEALPix of side 4, with each value times a factor.
+fn ripple_map(factor: F64 = 1.0) -> Sky {
+  var ripple = Coefficients.new()
+  ripple.set(3, 1, 0.25, -1.0)
+  sky = Sky.on(Grid.healpix(4), ripple)
+  Sky { ..sky, values: sky.values.map(row => row.map(value => value * factor)) }
+}
+
+// The first pattern leaves 1.94 times the map's size, and the second 4.11 times.
+test "refinements that run away are refused, at any size of map" {
+  factor = each(1.0, 1e250, 1e-250)
+  sky = ripple_map(factor)
+  (first, second) = (sky.analysed(24).get(3, 1), sky.analysed(24, refinements: 1).get(3, 1))
+  expect is_near(first / factor, 0.25098161796230532, -1.0039264718492213)
+  expect is_near(second / factor, -0.22173206446499453, 0.88692825785997811)
+  expect sky.analysed(24, refinements: each(2, 3, 30)) fails :refinements_diverge
+  expect "{Refusal.refinements_diverge}".contains("the refinements diverge")
+}
+
+test "refinements that don't diverge, or don't yet, are accepted" {
+  sky = ripple_map()
+  expect is_near(sky.analysed(8, refinements: 200).get(3, 1), 0.25, -1.0)
+  drifting = sky.analysed(16, refinements: 3).get(3, 1)
+  expect is_near(drifting, 0.24393895364800792, -0.97575581459203166)
+  expect sky.analysed(16, refinements: 30) fails :refinements_diverge
+  expect ripple_map(0.0).analysed(24, refinements: 3).by_order.flatten()
+    == List.filled(325, Complex {})
+}
+
+// These weights leave -1.86, 1.95, -2.18 and 2.03 of the one value.
+test "a refinement may begin with up to twice the map, whatever the signs" {
+  (weight, expected) = each((36.0, -8.7822887765577567), (-12.0, -10.002843200826074))
+  expect is_near(one_point(30.0, weight, 1.0).analysed(0, refinements: 1).get(0, 0), expected)
+  heavier = one_point(30.0, each(40.0, -13.0), 1.0)
+  expect heavier.analysed(0, refinements: 1) fails :refinements_diverge
+  expect is_near(one_point(30.0, 40.0, 1.0).analysed(0).get(0, 0), 11.283791670955126)
+}
+
 test "negative refinements are refused" {
   expect own_rings().analysed(4, refinements: -1) fails :negative_refinements(-1)
 }

@@ -22,6 +22,7 @@ pub type Refusal =
   | wrong_row_length(Int)
   | value_not_finite(Int)
   | weight_not_finite(Int)
+  | refinements_diverge
 
 pub Refusal is Shown {
   fn text(self) -> Text {
@@ -46,6 +47,8 @@ pub Refusal is Shown {
       :wrong_row_length(index) => "ring {index} doesn't have one value for each of its points"
       :value_not_finite(index) => "a value on ring {index} isn't finite"
       :weight_not_finite(index) => "the weight of ring {index} isn't finite"
+      :refinements_diverge =>
+        "the refinements diverge, since what's left of the map is more than twice its size"
     }
   }
 }
