@@ -388,17 +388,28 @@ test "three refinements bring two harmonics closer on HEALPix" {
   expect back.get(3, 0) == Complex {} and back.get(8, 1) == Complex {}
 }
 
+// Returns what a pattern leaves of the map.
+fn Sky.less(self, pattern: Coefficients) -> Sky {
+  fitted = harmonics.evaluate(pattern, @rings)
+  left = List.filled_by(fitted.size, i => {
+    List.filled_by(fitted[i].size, j => @values[i][j] - fitted[i][j])
+  })
+
+  Sky { ..self, values: left }
+}
+
+fn Sky.size(self) -> F64 { plain.size_of(@points()) }
+
+fn Sky.times(self, factor: F64) -> Sky {
+  Sky { ..self, values: @values.map(row => row.map(value => value * factor)) }
+}
+
 test "a refinement adds the analysis of what's left, in any order of rings" (seed: u32) {
   var rng = random.new(seed)
   sky = random_sky(edit rng, rng.below(30))
   (lowest, highest, count) = (rng.below(3), 2 + rng.below(4), rng.below(3))
   var expected = sky.analysed(5, lowest, highest, count)
-  fitted = harmonics.evaluate(expected, sky.rings)
-  left = List.filled_by(fitted.size, i => {
-    List.filled_by(fitted[i].size, j => sky.values[i][j] - fitted[i][j])
-  })
-
-  correction = Sky { ..sky, values: left }.analysed(5, lowest, highest)
+  correction = sky.less(expected).analysed(5, lowest, highest)
   for m in lowest..=highest {
     for l in m..=5 {
       sum = expected.get(l, m) + correction.get(l, m)
@@ -413,18 +424,16 @@ test "a refinement adds the analysis of what's left, in any order of rings" (see
   expect refined.get(5, 0).im == 0.0
 }
 
-// Returns the map of a(3, 1) = 0.25 - 1i on HEALPix of side 4, with each value times a factor.
-fn ripple_map(factor: F64 = 1.0) -> Sky {
+fn ripple_map() -> Sky {
   var ripple = Coefficients.new()
   ripple.set(3, 1, 0.25, -1.0)
-  sky = Sky.on(Grid.healpix(4), ripple)
-  Sky { ..sky, values: sky.values.map(row => row.map(value => value * factor)) }
+  Sky.on(Grid.healpix(4), ripple)
 }
 
 // The first pattern leaves 1.94 times the map's size, and the second 4.11 times.
 test "refinements that run away are refused, at any size of map" {
   factor = each(1.0, 1e250, 1e-250)
-  sky = ripple_map(factor)
+  sky = ripple_map().times(factor)
   (first, second) = (sky.analysed(24).get(3, 1), sky.analysed(24, refinements: 1).get(3, 1))
   expect is_near(first / factor, 0.25098161796230532, -1.0039264718492213)
   expect is_near(second / factor, -0.22173206446499453, 0.88692825785997811)
@@ -438,7 +447,7 @@ test "refinements that don't diverge, or don't yet, are accepted" {
   drifting = sky.analysed(16, refinements: 3).get(3, 1)
   expect is_near(drifting, 0.24393895364800792, -0.97575581459203166)
   expect sky.analysed(16, refinements: 30) fails :refinements_diverge
-  expect ripple_map(0.0).analysed(24, refinements: 3).by_order.flatten()
+  expect sky.times(0.0).analysed(24, refinements: 3).by_order.flatten()
     == List.filled(325, Complex {})
 }
 
@@ -449,6 +458,32 @@ test "a refinement may begin with up to twice the map, whatever the signs" {
   heavier = one_point(30.0, each(40.0, -13.0), 1.0)
   expect heavier.analysed(0, refinements: 1) fails :refinements_diverge
   expect is_near(one_point(30.0, 40.0, 1.0).analysed(0).get(0, 0), 11.283791670955126)
+}
+
+// The weights are drawn so that some maps diverge at once, some later and some never. The squares
+// of the values are often far outside the floats.
+test "refinements are refused just if one begins with more than twice the map" (seed: u32) {
+  var rng = random.new(seed), sky = random_sky(edit rng, 1 + rng.below(8))
+  (degree, heaviness) = (rng.below(6), 2.0 * rng.float())
+  for edit weight in sky.weights { weight *= heaviness }
+
+  // One ring has a huge value and no size. The other has a size, but adds next to nothing to a sum.
+  bits = rng.below(200)
+  sky.add(10.0, 0.0, [1e60])
+  sky.add(-40.0, rng.normal().ldexp(-2 * bits), [rng.normal().ldexp(bits)])
+
+  var picks = List.filled_by(sky.rings.size, i => i), has_diverged = false
+  rng.shuffle(edit picks)
+  other = sky.picked(picks).times(F64(1).ldexp(rng.below(1_600) - 800))
+  for count in 0..8 {
+    if has_diverged {
+      expect sky.analysed(degree, refinements: count) fails :refinements_diverge
+      expect other.analysed(degree, refinements: count) fails :refinements_diverge
+    } else {
+      expect other.analysed(degree, refinements: count) succeeds
+      has_diverged = sky.less(sky.analysed(degree, refinements: count)).size() > 2.0 * sky.size()
+    }
+  }
 }
 
 test "negative refinements are refused" {

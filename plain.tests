@@ -74,3 +74,10 @@ pub fn coefficient_of(points: [Point], degree: Int, order: Int) -> (F64, F64) {
 
   (re, im)
 }
+
+// Returns the square root of the sum of |weight| * value^2.
+pub fn size_of(points: [Point]) -> F64 {
+  var size = 0.0
+  for point in points { size = size.hypot(point.weight.abs().sqrt() * point.value) }
+  size
+}
