@@ -1,7 +1,9 @@
 # Notes
 
 ## Open questions
-None.
+- A refinement that begins with more than twice the map might also overflow if it went on, as with one point
+  of weight 1e200 and value 1. Which reason should that get? Today it's refused as diverging, since the
+  refinement is never run. Only an overflow that comes before the check is refused as an overflow.
 
 ## Rules that must always hold
 1. A starting term that isn't zero never becomes zero because it's too small. A ring's value, or an
@@ -30,6 +32,8 @@ None.
 14. A latitude that's made from a colatitude is an ordinary one. These rules hold for it too, however
     close it is to a pole.
 15. Any latitude reads back as a colatitude from 0 to 180 degrees, or from 0 to the float nearest pi.
+16. No refinement begins with more than twice the size of the map, to within rounding. Whether they're
+    refused as diverging never depends on the order of the rings, or on the number of cores.
 
 ## Other rules
 - A ring with no points gets an empty list, and a pattern with no coefficients is zero everywhere.
@@ -49,3 +53,4 @@ None.
 - A ring with no points is still refused if its weight or its first longitude isn't finite.
 - A refinement works on the floats that `evaluate` and `analyse` return, so it has the same bits as
   making those calls by hand. If what's left of the map overflows, that's refused as an overflow.
+- A ring with no weight adds nothing to a map's size, however large its values are.

@@ -65,6 +65,15 @@ The rings may be your own, at any latitudes and with any finite weights. Orders 
 name read as zero. HEALPix sums are only approximate, so you can ask for refinements. Each evaluates the
 pattern so far, analyses what that leaves of the map, and adds the result.
 
+Refinements run away if a map can't settle so many coefficients. A map's size is the square root of the
+sum, over its points, of |weight| × value². If a refinement begins with a remainder that's more than twice
+the size of your map, the analysis is refused as `:refinements_diverge`. Within rounding, it may go either
+way. What the last refinement leaves isn't checked, and an analysis with no refinement is never refused for
+this. An overflow is still refused as `:overflow`.
+
+On HEALPix, refinement is good up to degree 2 × side. It may no longer help at 3 × side − 1, and above that
+it can do harm before it's refused.
+
 A call fails with a `Refusal` for a degree above `max_degree`, an order outside 0 to the degree, a
 latitude or colatitude beyond a pole, a number that isn't finite, an imaginary part at order 0, or a sum
 that overflows. In `evaluate` that takes coefficients above 1e280, and can happen even if the true values
@@ -132,15 +141,16 @@ are in proved.stet.
 - **Ring order changes no bits.** A ring's values depend only on the pattern and that ring, whatever else
   is asked for and in whatever order. Rings that were accepted are never refused for being reordered,
   repeated or fewer. `analyse` gives the same bits for the same rings, weights and values in any order,
-  with any number of refinements, or else it refuses them in every order.
+  with any number of refinements, or else it refuses them in every order and for the same reason. That's
+  for maps with no fault, so it covers overflows and refinements that diverge.
 - **Refusals.** `harmonic`, `set` and `get` refuse every degree above 100,000 and every order outside 0 to
   the degree, all with the same reason. They, and the calls that make a latitude, refuse nothing but what's
   listed under "Using it". `evaluate` refuses only if a ring's first longitude isn't finite, or its sums
   overflow. That coefficients up to 1e280 don't overflow is only tested.
 - **Analysis.** `analyse` refuses each bad request that's listed there. It gives a true reason, and blames
   only a ring that has that fault. A bad degree or order gets the same reason as in the other calls. It
-  refuses a good request only as an overflow, and when that happens is only tested. Every harmonic that
-  wasn't asked for reads as zero.
+  refuses a good request only as an overflow or, if it has refinements, as diverging. When those happen is
+  only tested. Every harmonic that wasn't asked for reads as zero.
 - **Colatitudes.** Those in range are accepted, and the rest are refused as `:bad_latitude`. A colatitude
   is in the south just if it's above 90 degrees, or above `pi / 2.0` radians. The only poles are zero and
   180 degrees, so starting terms survive at every other colatitude, even `pi` radians. That rests on a
@@ -205,6 +215,8 @@ are in proved.stet.
   with high-precision references and with the HEALPix formulas, up to the largest of each.
 - Analysis matches a plain sum over the points, and order 0 is exactly real. A refinement has the same
   bits as making its calls by hand.
+- Refinements are refused as diverging just when the rule above says, for values and weights of any
+  magnitude. The very weight at which that starts is the same on one to four cores.
 - A pattern of degree L comes back from its Gauss-Legendre grid, to within 1e-14 × (L + 2)^1.5 of its
   largest coefficient. That's tested on whole patterns up to degree 1,100, on two orders at degree
   100,000, and at low degrees for sizes from 1e-250 to 1e250.

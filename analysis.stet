@@ -11,7 +11,7 @@ import ./map_rows { Row, check_map, in_fixed_order, is_fault, is_map, rows_of }
 import ./projection { LiftBits, Waves }
 import ./refusal { Degree, Refusal, check_harmonic }
 import ./rings { Ring, within_one_turn }
-import ./wide { Wide }
+import ./wide { Wide, WideReal }
 
 // A batch shares each order's steps. Its size shows in the bits, so it can't follow the memory
 // that's free, as a batch of `evaluate` does. This many fit the limit with any number of orders.
@@ -61,13 +61,16 @@ internal fn analyse(
 ) -> Coefficients fails Refusal {
   claim terminates
   claim never panics
-  claim (refinements >= 0 and is_map(rings, weights, values)) == (succeeds or fails :overflow)
+  claim (refinements >= 0 and is_map(rings, weights, values))
+    == (succeeds or fails :overflow or fails :refinements_diverge)
   claim if succeeds { wanted.fill(result.by_order) and result.is_finite() }
   claim if fails reason {
     if refinements < 0 {
       reason is :negative_refinements(count) and count == refinements
     } else {
-      reason is :overflow or is_fault(reason, rings, weights, values)
+      reason is :overflow
+        or (reason is :refinements_diverge and refinements > 0)
+        or is_fault(reason, rings, weights, values)
     }
   }
 
@@ -82,18 +85,40 @@ fn refined(rows: [Row], wanted: Harmonics, refinements: Int) -> Coefficients fai
   proved require every row in rows { row.ring.points > 0 }
 
   claim never panics
-  claim succeeds or fails :overflow
+  claim succeeds or fails :overflow or (fails :refinements_diverge and refinements > 0)
   claim if succeeds { wanted.fill(result.by_order) and result.is_finite() }
 
   var pattern = Coefficients.from_columns(columns_for(rows, wanted))
+  if refinements == 0 { return pattern }
+
+  // Twice the size is four times its square.
+  squared = squared_size(rows)
+  limit = WideReal { ..squared, fraction: 4.0 * squared.fraction }
   for _ in 0..refinements {
     left = remainder(rows, pattern)
     var left_rows = List<Row>()
     for i, row in rows { left_rows.push(Row { ..row, values: left[i] }) }
+    if squared_size(left_rows).is_above(limit) { fail :refinements_diverge }
     pattern = pattern.plus(columns_for(in_fixed_order(left_rows), wanted))
   }
 
   pattern
+}
+
+// Returns the sum of |weight| * value^2 over the points, which may be far outside the floats. It's
+// added up in the order of the rows, on any number of cores.
+fn squared_size(rows: [Row]) -> WideReal {
+  shares = threads.map(rows, row => {
+    value_bits = row.value_bits()
+    var squares = 0.0
+    for value in row.values { squares += value.ldexp(-value_bits).powi(2) }
+    (weight, weight_bits) = row.weight.abs().frexp()
+    WideReal.new(weight * squares, weight_bits + 2 * value_bits)
+  })
+
+  var sum = WideReal {}
+  for share in shares { sum = sum.plus(share) }
+  sum
 }
 
 // Returns what's left of each row once a pattern is taken from it.
@@ -253,9 +278,7 @@ fn waves_of_job(job: [[Row]], wanted: Harmonics) -> List<List<Waves>> {
 fn add_row(edit waves: [Waves], row: Row, plan: RingPlan, lowest_order: Degree) {
   require plan.points == row.ring.points
 
-  var largest = 0.0
-  for value in row.values { largest = max(largest, value.abs()) }
-  shift = ring_bits - largest.frexp().1
+  shift = ring_bits - row.value_bits()
   spectrum = plan.spectrum(row.values.map(value => value.ldexp(shift)))
 
   (weight, weight_bits) = row.weight.frexp()

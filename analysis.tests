@@ -290,6 +290,10 @@ fn has_only_parity(pattern: Coefficients, degree: Int, parity: Int) -> Bool {
   }))
 }
 
+fn Sky.weighted(self, factor: F64) -> Sky {
+  Sky { ..self, weights: @weights.map(weight => weight * factor) }
+}
+
 test "a mirrored map has exactly nothing of the other parity" (seed: u32) {
   var rng = random.new(seed)
   grid = if each(true, false) {
@@ -299,8 +303,12 @@ test "a mirrored map has exactly nothing of the other parity" (seed: u32) {
   }
 
   (sign, parity) = each((1.0, 0), (-1.0, 1))
-  pattern = mirrored_sky(edit rng, grid, sign).analysed(24, refinements: each(0, 2))
-  expect has_only_parity(pattern, 24, parity) and pattern.get(parity, 0) != Complex {}
+  sky = mirrored_sky(edit rng, grid, sign)
+
+  // The smaller grids can't settle degree 24, so with their own weights refinements would diverge.
+  (degree, factor, refinements) = each((24, 1.0, 0), (24, 0.01, 2), (grid.rings.size / 2, 1.0, 2))
+  pattern = sky.weighted(factor).analysed(degree, refinements: refinements)
+  expect has_only_parity(pattern, degree, parity) and pattern.get(parity, 0) != Complex {}
 }
 
 fn one_point(degrees: F64, weight: F64, value: F64) -> Sky {
@@ -404,24 +412,32 @@ fn Sky.times(self, factor: F64) -> Sky {
   Sky { ..self, values: @values.map(row => row.map(value => value * factor)) }
 }
 
+// With the heavier weights, many of these maps diverge.
 test "a refinement adds the analysis of what's left, in any order of rings" (seed: u32) {
   var rng = random.new(seed)
-  sky = random_sky(edit rng, rng.below(30))
-  (lowest, highest, count) = (rng.below(3), 2 + rng.below(4), rng.below(3))
-  var expected = sky.analysed(5, lowest, highest, count)
-  correction = sky.less(expected).analysed(5, lowest, highest)
-  for m in lowest..=highest {
-    for l in m..=5 {
-      sum = expected.get(l, m) + correction.get(l, m)
-      expected.set(l, m, sum.re, sum.im)
-    }
-  }
-
-  var picks = List.filled_by(sky.rings.size, i => i)
+  sky = random_sky(edit rng, rng.below(30)).weighted(each(1.0, 0.01))
+  (lowest, highest) = (rng.below(3), 2 + rng.below(4))
+  var expected = sky.analysed(5, lowest, highest), picks = List.filled_by(sky.rings.size, i => i)
   rng.shuffle(edit picks)
-  refined = sky.picked(picks).analysed(5, lowest, highest, count + 1)
-  expect all_bits(refined) == all_bits(expected)
-  expect refined.get(5, 0).im == 0.0
+  for count in 1..=3 {
+    left = sky.less(expected)
+    if left.size() > 2.0 * sky.size() {
+      expect sky.picked(picks).analysed(5, lowest, highest, count) fails :refinements_diverge
+      return
+    }
+
+    correction = left.analysed(5, lowest, highest)
+    for m in lowest..=highest {
+      for l in m..=5 {
+        sum = expected.get(l, m) + correction.get(l, m)
+        expected.set(l, m, sum.re, sum.im)
+      }
+    }
+
+    refined = sky.picked(picks).analysed(5, lowest, highest, count)
+    expect all_bits(refined) == all_bits(expected)
+    expect refined.get(5, 0).im == 0.0
+  }
 }
 
 fn ripple_map() -> Sky {
@@ -463,9 +479,9 @@ test "a refinement may begin with up to twice the map, whatever the signs" {
 // The weights are drawn so that some maps diverge at once, some later and some never. The squares
 // of the values are often far outside the floats.
 test "refinements are refused just if one begins with more than twice the map" (seed: u32) {
-  var rng = random.new(seed), sky = random_sky(edit rng, 1 + rng.below(8))
-  (degree, heaviness) = (rng.below(6), 2.0 * rng.float())
-  for edit weight in sky.weights { weight *= heaviness }
+  var rng = random.new(seed)
+  var sky = random_sky(edit rng, 1 + rng.below(8)).weighted(2.0 * rng.float())
+  degree = rng.below(6)
 
   // One ring has a huge value and no size. The other has a size, but adds next to nothing to a sum.
   bits = rng.below(200)
@@ -490,12 +506,35 @@ test "negative refinements are refused" {
   expect own_rings().analysed(4, refinements: -1) fails :negative_refinements(-1)
 }
 
-// The first two overflow in evaluating the pattern, and the last in analysing what's left.
+// These overflow in evaluating the pattern.
 test "a refinement that overflows is refused" {
-  (weight, value) = each((1e150, 1e150), (-1e-12, F64.max_value()), (1e200, 1.0))
+  (weight, value) = each((1e150, 1e150), (-1e-12, F64.max_value()))
   sky = one_point(20.0, weight, value)
   expect sky.analysed(0) succeeds
   expect sky.analysed(0, refinements: 1) fails :overflow
+}
+
+// The heavy rings cancel in the map, but not in what's left of it, which is about as large.
+test "a refinement is refused if analysing what's left overflows" {
+  var sky = one_point(50.0, 1.0, 1e20)
+  for value in [1e20, -1e20] { sky.add(20.0, 1e300, [value]) }
+  expect sky.analysed(0) succeeds
+  expect sky.analysed(0, refinements: 1) fails :overflow
+}
+
+test "a refinement that diverges is refused before it can overflow" {
+  expect one_point(20.0, 1e200, 1.0).analysed(0, refinements: 1) fails :refinements_diverge
+}
+
+// The two huge rings cancel. Their size hides that of the ring which would diverge alone.
+test "a map's size may be far above or below every float" {
+  tiny = one_point(30.0, 40.0, 1e-320)
+  expect tiny.analysed(0, refinements: 1) fails :refinements_diverge
+  expect tiny.weighted(0.9).analysed(0, refinements: 1) succeeds
+
+  var huge = one_point(30.0, 40.0, 1.0)
+  for value in [1e300, -1e300] { huge.add(50.0, 1e300, [value]) }
+  expect huge.analysed(0, refinements: 1) succeeds
 }
 
 // The second ring has no weight, so it's only what's left of it that's too large.
@@ -544,7 +583,7 @@ test "a ring at the smallest colatitudes counts in full" {
 test "rings that differ only in a tiny colatitude give the same bits in any order" (seed: u32) {
   var rng = random.new(seed), sky = Sky {}
   for _ in 0..12 {
-    sky.add_at(Latitude.from_colatitude_radians(1e-100 * rng.float()), 0.3, [0.7])
+    sky.add_at(Latitude.from_colatitude_radians(1e-100 * rng.float()), 0.1, [0.7])
   }
 
   var picks = List.filled_by(12, i => i)

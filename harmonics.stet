@@ -78,7 +78,9 @@ pub fn evaluate(pattern: Coefficients, around: [Ring]) -> List<List<F64>> fails 
 // it's none. The others read as zero, and take next to no memory.
 //
 // A refinement evaluates the pattern so far, analyses what that leaves of the map, and adds the
-// result. A few of them make up for most of the error in a HEALPix grid's sums.
+// result. Up to degree 2 * side, a few of them make up for most of the error in a HEALPix grid's
+// sums. If one would begin with more than twice the size of the map, they're refused as diverging.
+// A map's size is the square root of the sum of |weight| * value^2.
 pub fn analyse(
   around: [Ring],
   weights: [F64],
@@ -95,8 +97,8 @@ pub fn analyse(
   claim terminates
   claim never panics
 
-  // Only an overflow refuses a valid request, and any other reason is true of the request.
-  claim is_valid == (succeeds or fails :overflow)
+  // Only an overflow or its refinements refuse a valid request, and any other reason is true of it.
+  claim is_valid == (succeeds or fails :overflow or fails :refinements_diverge)
   claim if fails reason {
     if not (0 <= lowest_order <= degree <= 100_000) {
       reason.suits(degree, lowest_order)
@@ -107,7 +109,9 @@ pub fn analyse(
     } else if refinements < 0 {
       reason is :negative_refinements(count) and count == refinements
     } else {
-      reason is :overflow or map_rows.is_fault(reason, around, weights, values)
+      reason is :overflow
+        or (reason is :refinements_diverge and refinements > 0)
+        or map_rows.is_fault(reason, around, weights, values)
     }
   }
 

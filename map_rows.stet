@@ -10,6 +10,13 @@ import ./rings { Ring }
 internal data Row { ring: Ring, weight: F64, values: [F64] }
   where values.size == ring.points, ring.first_longitude_radians.is_finite()
 
+// Returns the exponent of the largest value, so that every value is below 2 to that power.
+internal fn Row.value_bits(self) -> Int {
+  var largest = 0.0
+  for value in @values { largest = max(largest, value.abs()) }
+  largest.frexp().1
+}
+
 internal spec fn is_map(rings: [Ring], weights: [F64], values: [List<F64>]) -> Bool {
   weights.size == rings.size and values.size == rings.size and every i, ring in rings {
     values[i].size == ring.points

@@ -2,7 +2,7 @@
 
 import math { pi }
 import ./complex { sums_round_symmetrically }
-import ./harmonics { Coefficients, Complex, Latitude, Ring, analyse, evaluate, harmonic }
+import ./harmonics { Coefficients, Complex, Latitude, Refusal, Ring, analyse, evaluate, harmonic }
 import ./map_rows { in_fixed_order, is_map, rows_of }
 import ./model { has_parity, is_mirror_image }
 
@@ -124,8 +124,10 @@ pub fn pattern_of_one_harmonic(degree: Int, order: Int, re: F64, im: F64) -> Coe
   pattern
 }
 
+type Outcome = found(Coefficients) | refused(Refusal)
+
 // The same rings in another order, with their weights and values, give coefficients with the same
-// bits, or else both are refused.
+// bits, or else both are refused for the same reason.
 pub fn ring_order_changes_no_coefficient(
   rings: [Ring],
   weights: [F64],
@@ -150,14 +152,16 @@ pub fn ring_order_changes_no_coefficient(
   other_rows = rows_of(other_rings, other_weights, other_values)
   (sorted, other_sorted) = (in_fixed_order(rows), in_fixed_order(other_rows))
   proof map_rows.one_fixed_order(sorted, other_sorted)
-  these = some(analyse(rings, weights, values, degree, lowest, highest, refinements)) catch _ {
-    none
+  these = Outcome.found(
+    analyse(rings, weights, values, degree, lowest, highest, refinements)
+  ) catch reason {
+    Outcome.refused(reason)
   }
 
-  those = some(
+  those = Outcome.found(
     analyse(other_rings, other_weights, other_values, degree, lowest, highest, refinements)
-  ) catch _ {
-    none
+  ) catch reason {
+    Outcome.refused(reason)
   }
 
   proof_only(identical(these, those))

@@ -1,7 +1,33 @@
-// Complex numbers with an exponent of their own. A weight times a value may be far outside the
-// floats, and still give a coefficient that's inside them.
+// Numbers with an exponent of their own. A weight times a value may be far outside the floats, and
+// still give a coefficient that's inside them.
 
 import ./complex { Complex }
+
+// The real number fraction * 2^exponent.
+internal data WideReal { fraction: F64 = 0.0, exponent: Int where it.abs() <= 1 << 20 = 0 }
+
+// Returns value * 2^exponent.
+internal fn WideReal.new(value: F64, exponent: Int) -> WideReal {
+  require exponent.abs() <= 1 << 19
+
+  (fraction, bits) = value.frexp()
+  WideReal { fraction, exponent: exponent + bits }
+}
+
+internal fn WideReal.plus(self, other: WideReal) -> WideReal {
+  // A zero's exponent mustn't push the other number's digits out of the sum.
+  if @fraction == 0.0 { return other }
+  if other.fraction == 0.0 { return self }
+
+  exponent = max(@exponent, other.exponent)
+  WideReal { fraction: @in_units_of(exponent) + other.in_units_of(exponent), exponent }
+}
+
+internal fn WideReal.is_above(self, other: WideReal) -> Bool {
+  @plus(WideReal { ..other, fraction: -other.fraction }).fraction > 0.0
+}
+
+fn WideReal.in_units_of(self, exponent: Int) -> F64 { @fraction.ldexp(@exponent - exponent) }
 
 // The number fraction * 2^exponent. A fraction is near 1, unless it's a sum of many or they nearly
 // cancel.

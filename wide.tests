@@ -7,6 +7,13 @@ test "wide numbers add as floats do, at any exponent" (a: i16, b: i16, shift: i8
   expect wide_x.plus(wide_y.negated()).in_units_of(exponent) == x - y
 }
 
+test "wide real numbers add and compare as floats do" (a: i16, b: i16, shift: i8, exponent: i16) {
+  (x, y) = (F64(a), F64(b).ldexp(shift))
+  (wide_x, wide_y) = (WideReal.new(x, exponent), WideReal.new(y, exponent))
+  expect wide_x.plus(wide_y).in_units_of(exponent) == x + y
+  expect wide_x.is_above(wide_y) == (x > y)
+}
+
 test "the smallest and largest floats keep their digits" {
   value = Complex { im: each(5e-324, -F64.max_value()) }
   expect Wide.new(value, 3_000).plus(zero).in_units_of(3_000) == value

@@ -16,9 +16,30 @@ fn main() {
   // The number of cores can only be lowered.
   grid = Grid.gauss_legendre(1_030)
   bits = there_and_back(grid, :random, 1_030, 200)
+  edge = heaviest_accepted()
   for count in [3, 2, 1] {
     cores.at_most(count)
     if there_and_back(grid, :random, 1_030, 200) != bits { panic("{count} cores change the bits") }
+    if heaviest_accepted() != edge { panic("{count} cores change which refinements diverge") }
+  }
+}
+
+// Finds the very float at which a map's weight makes its refinement diverge, where any change in
+// rounding would show.
+fn heaviest_accepted() -> F64 {
+  var rng = random.new(1), values = List<List<F64>>(), accepted = 0.0, refused = 1.0
+  rings = thinned(Grid.gauss_legendre(1_100), 1).rings
+  for _ in rings { values.push([1.0 + rng.normal()]) }
+  loop {
+    weight = (accepted + refused) / 2.0
+    if weight == accepted or weight == refused { return accepted }
+    _ = harmonics.analyse(rings, rings.map(_ => weight), values, 0, refinements: 1) catch e {
+      if e is not :refinements_diverge { fail e }
+      refused = weight
+      continue
+    }
+
+    accepted = weight
   }
 }
 
