@@ -62,6 +62,25 @@ pub fn starting_term_survives_at_any_colatitude(order: Int, degrees: F64, radian
     and harmonic(order, order, Latitude.from_colatitude_radians(radians)).mantissa != 0
 }
 
+// Each operator on a coefficient is the one for complex numbers, a part at a time.
+pub proof fn arithmetic_is_complex(a: Complex, b: Complex, x: F64) {
+  claim identical(a + b, Complex { re: a.re + b.re, im: a.im + b.im })
+  claim identical(a - b, Complex { re: a.re - b.re, im: a.im - b.im })
+  claim identical(a * b, Complex { re: a.re * b.re - a.im * b.im, im: a.re * b.im + a.im * b.re })
+  claim identical(-a, Complex { re: -a.re, im: -a.im })
+  claim identical(a.conjugate(), Complex { re: a.re, im: -a.im })
+
+  claim identical(a * x, Complex { re: a.re * x, im: a.im * x })
+  claim identical(x * a, Complex { re: x * a.re, im: x * a.im })
+  claim identical(a / x, Complex { re: a.re / x, im: a.im / x })
+
+  // Stet has its own rule for a number that's written out, which is the same whatever the number.
+  claim identical(a + 2.5, Complex { re: a.re + 2.5, im: a.im })
+  claim identical(2.5 + a, Complex { re: 2.5 + a.re, im: a.im })
+  claim identical(a - 2.5, Complex { re: a.re - 2.5, im: a.im })
+  claim identical(2.5 - a, Complex { re: 2.5 - a.re, im: -a.im })
+}
+
 // A ring has the same bits in any two calls, whatever else they ask for and in whatever order.
 pub proof fn other_rings_change_no_bits(
   pattern: Coefficients,
