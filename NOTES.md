@@ -34,6 +34,7 @@
 15. Any latitude reads back as a colatitude from 0 to 180 degrees, or from 0 to the float nearest pi.
 16. No refinement begins with more than twice the size of the map, to within rounding. Whether they're
     refused as diverging never depends on the order of the rings, or on the number of cores.
+17. Any arithmetic on a coefficient gives the true complex answer, to within rounding, or doesn't compile.
 
 ## Other rules
 - A ring with no points gets an empty list, and a pattern with no coefficients is zero everywhere.

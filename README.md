@@ -60,6 +60,18 @@ demo/main.stet is a longer example, which draws a small sky.
 The harmonics Y(l, m) are orthonormal and have the Condon-Shortley sign, and 0 ≤ m ≤ l. The pattern is
 real, as in HEALPix: it's the sum of a(l, 0) Y(l, 0), and of 2 Re(a(l, m) Y(l, m)) for each m above 0.
 
+`get` returns a `Complex`, which has the fields `re` and `im`, and this arithmetic. It rounds and overflows
+as floats do. Dividing by a `Complex` doesn't compile. To store an answer `c`, call
+`set(degree, order, c.re, c.im)`.
+
+| To | Write | If `a = sky.get(3, 1)` is 0.25 - 1i |
+|-|-|-|
+| Add or subtract coefficients | `a + a`, `a - a` | 0.5 - 2i, 0 |
+| Multiply them | `a * a` | -0.9375 - 0.5i |
+| Negate or conjugate one | `-a`, `a.conjugate()` | -0.25 + 1i, 0.25 + 1i |
+| Multiply or divide by a real number | `a * 2.0`, `a / 2.0` | 0.5 - 2i, 0.125 - 0.5i |
+| Add or subtract a real number | `a + 1.0`, `1.0 - a` | 1.25 - 1i, 0.75 + 1i |
+
 `analyse` gives a(l, m) as the sum, over every point, of weight × value × the conjugate of Y(l, m) there.
 The rings may be your own, at any latitudes and with any finite weights. Orders outside the range that you
 name read as zero. HEALPix sums are only approximate, so you can ask for refinements. Each evaluates the
@@ -161,6 +173,8 @@ are in proved.stet.
   rings lie, and what their points and weights are, is only tested.
 - **Patterns.** A new one is all zeros. `set` changes only the coefficient that it names, or nothing if
   it's refused.
+- **Arithmetic.** Each operator on a `Complex`, and `conjugate`, gives the textbook formula for each part,
+  worked out in floats. Adding a real number leaves the imaginary part as it is.
 - **Memory.** In `evaluate` and `analyse`, what one batch of rings needs for each order at each latitude
   comes to at most 300 MB, or the pattern's size if that's larger, on any number of cores. The proof counts
   the bytes of those numbers. What the allocator adds, and that each batch is freed before the next, is

@@ -2,7 +2,8 @@ part proofs/complex
 
 pub data Complex { re: F64 = 0.0, im: F64 = 0.0 }
 
-pub Complex is vector
+// Unless the real part is named, a number that's written out is added to both parts.
+pub Complex is vector (re as real)
 
 pub fn Complex.times(self, other: Complex) -> Complex {
   Complex { re: @re * other.re - @im * other.im, im: @re * other.im + @im * other.re }

@@ -73,6 +73,10 @@ pub proof fn arithmetic_is_complex(a: Complex, b: Complex, x: F64) {
   claim identical(a * x, Complex { re: a.re * x, im: a.im * x })
   claim identical(x * a, Complex { re: x * a.re, im: x * a.im })
   claim identical(a / x, Complex { re: a.re / x, im: a.im / x })
+  claim identical(a + x, Complex { re: a.re + x, im: a.im })
+  claim identical(x + a, Complex { re: x + a.re, im: a.im })
+  claim identical(a - x, Complex { re: a.re - x, im: a.im })
+  claim identical(x - a, Complex { re: x - a.re, im: -a.im })
 
   // Stet has its own rule for a number that's written out, which is the same whatever the number.
   claim identical(a + 2.5, Complex { re: a.re + 2.5, im: a.im })
