@@ -35,9 +35,11 @@
 16. No refinement begins with more than twice the size of the map, to within rounding. Whether they're
     refused as diverging never depends on the order of the rings, or on the number of cores.
 17. Any arithmetic on a coefficient gives the true complex answer, to within rounding, or doesn't compile.
+18. Orders that a pattern doesn't use add next to nothing to the time for each ring.
 
 ## Other rules
 - A ring with no points gets an empty list, and a pattern with no coefficients is zero everywhere.
+- An order is used once any of its coefficients has been set or analysed, even if they're all zero.
 - A ring with too few points for its orders gets the pattern's true values at those points.
 - No float is exactly pi/2, so `from_radians` never gives a pole. `from_degrees(90.0)` does.
 - Nor is any float exactly pi. So in radians, a colatitude of `pi` is 1.2e-16 short of the south pole, and

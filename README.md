@@ -122,6 +122,9 @@ On either grid, `analyse` takes about 1.2 times as long as `evaluate`, and each 
 each more. A map with coefficients above about 1e250 is summed twice, which takes twice as long and a second
 copy of the pattern. The largest grids are made in a tenth of a second.
 
+Orders that a pattern doesn't use add next to nothing to the time for each ring. So a(100,000, 100,000)
+alone takes under a second on a catalogue of 2,000,000 rings of one point.
+
 Each order that's used takes 16 bytes for every degree up to its highest. So a few orders of degree 100,000
 take megabytes, and all of them would take 80 GB.
 
@@ -225,6 +228,7 @@ are in proved.stet.
 - An order whose coefficients are all 1e280 doesn't overflow. Larger ones give the true values or a
   refusal.
 - A program that evaluates all 100,001 orders on 1,024 rings grows by less than 300 MB.
+- Evaluating, analysing and refining take about as long with 100,000 unused orders as with 1,000.
 - A grid's latitudes are right to 1e-15 radians, and its weights to 1e-11 of their size. They're compared
   with high-precision references and with the HEALPix formulas, up to the largest of each.
 - Analysis matches a plain sum over the points, and order 0 is exactly real. A refinement has the same

@@ -242,14 +242,13 @@ fn add_batch(
       and every waves in each { waves.size == wanted.order_count() }
   }
 
-  columns.parallel_each((order, edit column) => {
-    if order < wanted.lowest_order { return }
+  columns[wanted.lowest_order..].parallel_each((at, edit column) => {
     var waves = List<Waves>()
     for i in 0..parallels.size {
-      waves.push(jobs[i / parallels_per_job][i % parallels_per_job][order - wanted.lowest_order])
+      waves.push(jobs[i / parallels_per_job][i % parallels_per_job][at])
     }
 
-    projection.add_order(edit column, order, parallels, waves, lift_bits)
+    projection.add_order(edit column, wanted.lowest_order + at, parallels, waves, lift_bits)
   })
 }
 

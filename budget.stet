@@ -11,11 +11,10 @@ const complex_bytes = 16
 type OrderCount = Int where 0 <= it <= max_degree + 1
 
 // The counts of a pattern that decide what a batch needs, and what it may have.
-internal type Budget { orders: OrderCount, used_orders: OrderCount, coefficients: Size }
+internal type Budget { used_orders: OrderCount, coefficients: Size }
 
 internal fn Budget.new(pattern: Coefficients) -> Budget {
   claim never panics
-  claim result.orders == pattern.by_order.size
   claim result.used_orders == pattern.by_order.count(column => column.size > 0)
   claim result.coefficients == pattern.by_order.sum(column => column.size)
 
@@ -28,12 +27,12 @@ internal fn Budget.new(pattern: Coefficients) -> Budget {
     coefficients += column.size
   }
 
-  Budget { orders: columns.size, used_orders, coefficients }
+  Budget { used_orders, coefficients }
 }
 
-// A parallel has two sums for each order that's used, and a running job has a wave for every order.
-internal fn Budget.allows(self, parallels: Size, jobs: Size) -> Bool {
-  needed = complex_bytes * (2 * i128(@used_orders) * parallels + i128(@orders) * jobs)
+// A parallel has two sums for each order that's used.
+internal fn Budget.allows(self, parallels: Size) -> Bool {
+  needed = 2 * complex_bytes * i128(@used_orders) * parallels
   limit = max(least_limit_bytes, complex_bytes * @coefficients)
 
   // The last third is for the allocator, which rounds a list up by as much as a quarter, and keeps

@@ -58,6 +58,42 @@ internal spec fn Coefficients.has_sizes_of(self, columns: [List<Complex>]) -> Bo
     and every order, column in columns { column.size == @by_order[order].size }
 }
 
+// Returns the orders that have coefficients, from the lowest up.
+internal fn Coefficients.used_orders(self) -> List<Degree> {
+  claim are_used_orders(result, @by_order)
+
+  var orders = List<Degree>()
+  for order, column in @by_order {
+    invariant are_used_orders(orders, @by_order[..order])
+
+    if not column.is_empty() { orders.push(order) }
+  }
+
+  orders
+}
+
+// True if the orders rise, each has coefficients, and those before, between and after have none.
+internal spec fn are_used_orders(orders: [Degree], columns: [List<Complex>]) -> Bool {
+  orders.size == columns.count(column => column.size > 0)
+    and are_unused(after(orders, orders.size), columns.size, columns)
+    and every i, order in orders {
+      are_unused(after(orders, i), order, columns)
+        and order < columns.size
+        and columns[order].size > 0
+    }
+}
+
+spec fn are_unused(from: Int, to: Int, columns: [List<Complex>]) -> Bool {
+  0 <= from <= to <= columns.size and every order in from..to { columns[order].size == 0 }
+}
+
+// Returns the order that follows the first `count` of these.
+internal spec fn after(orders: [Degree], count: Int) -> Int {
+  require 0 <= count <= orders.size
+
+  if count == 0 { 0 } else { orders[count - 1] + 1 }
+}
+
 // Sets the coefficient of one harmonic. A real pattern has no imaginary part at order 0.
 pub fn Coefficients.set(edit self, degree: Int, order: Int, re: F64, im: F64 = 0.0) fails Refusal {
   spec is_supported = 0 <= order <= degree <= max_degree

@@ -34,25 +34,22 @@ internal fn RingPlan.new(points: Size) -> RingPlan {
   RingPlan { points, turns: roots(points / 2, points), transform: Transform.new(points / 2) }
 }
 
-// Returns the sum over m of Re(waves[m] * e^(i m longitude)), at evenly spaced longitudes from
+// Adds a wave to a list that has a place for each of a ring's points. The points can't tell a wave
+// from those a whole number of cycles faster, so those are added up.
+internal inline fn fold_in(edit folded: [Complex], order: Size, wave: Complex) {
+  require folded.size > 0
+
+  folded[order % folded.size] += wave
+}
+
+// Returns the sum over m of Re(folded[m] * e^(i m longitude)), at evenly spaced longitudes from
 // zero.
-internal fn RingPlan.values(self, waves: [Complex]) -> List<F64> {
+internal fn RingPlan.values(self, take folded: List<Complex>) -> List<F64> {
+  require folded.size == @points
+
   claim never panics
   claim result.size == @points
-  claim identical(result, @modeled(waves))
-
-  // The points can't tell a wave from those a whole number of cycles faster, so those are added up.
-  var folded = List.filled(@points, Complex {})
-  for cycle in 0..waves.size.ceil_div(@points) {
-    invariant identical(folded, folded_waves(min(cycle * @points, waves.size), waves, @points))
-
-    for m, wave in waves.chunk_up_to(cycle, @points) {
-      invariant identical(folded, folded_waves(cycle * @points + m, waves, @points))
-
-      prove (cycle * @points + m) % @points == m
-      folded[m] += wave
-    }
-  }
+  claim identical(result, @modeled_from(folded))
 
   if @points % 2 == 1 { return @transform.apply(folded).map(value => value.re) }
 

@@ -6,6 +6,12 @@ fn random_waves(count: Size) -> List<Complex> {
   waves
 }
 
+fn RingPlan.values_of(self, waves: [Complex]) -> List<F64> {
+  var folded = List.filled(@points, Complex {})
+  for order, wave in waves { fold_in(edit folded, order, wave) }
+  @values(folded)
+}
+
 fn plain_value(waves: [Complex], point: Int, points: Int) -> F64 {
   var sum = 0.0
   for m, wave in waves {
@@ -18,7 +24,7 @@ fn plain_value(waves: [Complex], point: Int, points: Int) -> F64 {
 
 fn matches_plain_sums(count: Size, points: Size) -> Bool {
   waves = random_waves(count)
-  values = RingPlan.new(points).values(waves)
+  values = RingPlan.new(points).values_of(waves)
   values.size == points
     and points.all_below(
       j => (values[j] - plain_value(waves, j, points)).abs() <= 1e-14 * F64(count)
@@ -36,7 +42,7 @@ test "large rings match the plain sums" {
 test "opposite waves give exactly opposite values" {
   waves = random_waves(50)
   plan = RingPlan.new(each(1, 2, 15, 24, 64))
-  expect plan.values(waves.map(wave => -wave)) == plan.values(waves).map(value => -value)
+  expect plan.values_of(waves.map(wave => -wave)) == plan.values_of(waves).map(value => -value)
 }
 
 fn has_plain_spectrum(points: Size) -> Bool {

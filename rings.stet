@@ -4,13 +4,13 @@
 import math { tau }
 import parallel as threads
 import ./budget { Budget }
-import ./coefficients { Coefficients }
+import ./coefficients { Coefficients, after, are_used_orders }
 import ./complex { Complex }
-import ./fourier { RingPlan }
+import ./fourier { RingPlan, fold_in, folded_waves, zeros_change_nothing }
 import ./latitude { Latitude, Parallel }
 import ./model
 import ./order_sums { Parts, lift }
-import ./refusal { Refusal }
+import ./refusal { Degree, Refusal }
 
 // Evenly spaced points around a latitude, going east from the first.
 pub data Ring { latitude: Latitude, points: Size, first_longitude_radians: F64 = 0.0 }
@@ -42,13 +42,15 @@ internal fn evaluate(
   var indexes = List.filled_by(rings.size, index => index).filter(index => rings[index].points > 0)
   indexes.sort_by_int(index => rings[index].latitude.parallel.height)
 
+  // Nothing after this visits an order that isn't used, since there may be 100,000 of them.
+  (orders, budget) = (coefficients.used_orders(), Budget.new(coefficients))
   var values = List.filled(rings.size, List<F64>()), first = 0
   while first < indexes.size {
     invariant has_done(first, indexes, values, coefficients, rings)
     decreases indexes.size - first
 
     offered = indexes[first..].first_items(batch_size)
-    batch = evaluate_batch(coefficients, offered.map(index => rings[index]))
+    batch = evaluate_batch(coefficients, orders, budget, offered.map(index => rings[index]))
     count = batch.size
     for i, ring_values in take batch {
       invariant has_done(first + i, indexes, values, coefficients, rings)
@@ -105,36 +107,39 @@ spec fn is_ring_of(values: [F64], coefficients: Coefficients, ring: Ring) -> Boo
 data Placed { ring: Ring where it.points > 0, slot: Size }
 
 // Returns the values of the first rings, as many as there's memory for.
-fn evaluate_batch(coefficients: Coefficients, rings: [Ring]) -> List<List<F64>> {
+fn evaluate_batch(
+  coefficients: Coefficients,
+  orders: [Degree],
+  budget: Budget,
+  rings: [Ring],
+) -> List<List<F64>> {
+  proved require are_used_orders(orders, coefficients.by_order), budget == Budget.new(coefficients)
   proved require every ring in rings { ring.points > 0 }
 
   claim min(rings.size, 1) <= result.size <= rings.size
   claim are_values_of(result, coefficients, rings[..result.size])
 
-  budget = Budget.new(coefficients)
   var parallels = List<Parallel>(), placed = List<Placed>()
   for at, ring in rings {
     invariant placed.size == at and parallels.size <= at
-    invariant budget.allows(parallels.size, at.ceil_div(rings_per_job))
+    invariant budget.allows(parallels.size)
     invariant every i, each in placed {
       identical(each.ring, rings[i]) and parallels.get(each.slot) == rings[i].latitude.parallel
     }
 
     is_new = parallels.last() != ring.latitude.parallel
-    if not budget.allows(parallels.size + Int(is_new), (at + 1).ceil_div(rings_per_job)) { break }
+    if not budget.allows(parallels.size + Int(is_new)) { break }
     if is_new { parallels.push(ring.latitude.parallel) }
     placed.push(Placed { ring, slot: parallels.size - 1 })
   }
 
-  columns = coefficients.by_order
-  sums = threads.filled_by(columns.size, order => {
-    if columns[order].is_empty() { return List<Parts>() }
-    order_sums.sum_order(order, columns[order], parallels)
+  sums = threads.map(orders, order => {
+    order_sums.sum_order(order, coefficients.by_order[order], parallels)
   })
 
-  proof sums_are_counted(sums, columns, parallels.size)
+  proof sums_are_counted(sums, parallels.size)
   var values = List<List<F64>>()
-  for job, job_values in take run_jobs(sums, placed, coefficients) {
+  for job, job_values in take run_jobs(orders, sums, placed, coefficients) {
     invariant are_values_of(values, coefficients, rings[..min(job * rings_per_job, placed.size)])
 
     values.append(job_values)
@@ -143,54 +148,58 @@ fn evaluate_batch(coefficients: Coefficients, rings: [Ring]) -> List<List<F64>> 
   values
 }
 
-proof fn sums_are_counted(sums: [List<Parts>], columns: [List<Complex>], parallels: Size) {
-  require sums.size == columns.size
-  require every order, column in columns {
-    sums[order].size == if column.size > 0 { parallels } else { 0 }
-  }
+proof fn sums_are_counted(sums: [List<Parts>], parallels: Size) {
+  require every row in sums { row.size == parallels }
 
-  claim sums.sum(row => row.size) == columns.count(column => column.size > 0) * parallels
+  claim sums.sum(row => row.size) == sums.size * parallels
 
-  if sums.size > 0 {
-    sums_are_counted(sums[..sums.size - 1], columns[..sums.size - 1], parallels)
-  }
+  if sums.size > 0 { sums_are_counted(sums[..sums.size - 1], parallels) }
 }
 
-// True if the ring's slot holds each order's sum on the ring's own parallel.
-spec fn has_sums_for(placed: Placed, sums: [List<Parts>], coefficients: Coefficients) -> Bool {
-  sums.size == coefficients.by_order.size and every order, column in coefficients.by_order {
-    if column.size > 0 {
-      placed.slot < sums[order].size
+// True if the ring's slot holds each used order's sum on the ring's own parallel.
+spec fn has_sums_for(
+  placed: Placed,
+  orders: [Degree],
+  sums: [List<Parts>],
+  coefficients: Coefficients,
+) -> Bool {
+  are_used_orders(orders, coefficients.by_order)
+    and sums.size == orders.size
+    and every i, order in orders {
+      placed.slot < sums[i].size
         and identical(
-          sums[order][placed.slot],
-          model.order_sum(order, column, placed.ring.latitude.parallel),
+          sums[i][placed.slot],
+          model.order_sum(order, coefficients.by_order[order], placed.ring.latitude.parallel),
         )
     }
-  }
 }
 
-// Returns each job's rings. This is when a batch holds the most memory: a sum takes 32 bytes, and
-// each job may be running, with a wave of 16 bytes for every order.
+// Returns each job's rings. This is when a batch holds the most memory, and a sum takes 32 bytes.
 fn run_jobs(
+  orders: [Degree],
   sums: [List<Parts>],
   placed: [Placed],
   coefficients: Coefficients,
 ) -> List<List<List<F64>>> {
-  spec job_count = placed.size.ceil_div(rings_per_job)
-  spec held_bytes = 32 * sums.sum(row => row.size) + 16 * sums.size * job_count
+  spec held_bytes = 32 * sums.sum(row => row.size)
   spec pattern_bytes = 16 * coefficients.by_order.sum(column => column.size)
 
   proved require held_bytes <= max(300_000_000, pattern_bytes)
-  proved require every each in placed { has_sums_for(each, sums, coefficients) }
+  proved require every each in placed { has_sums_for(each, orders, sums, coefficients) }
 
   threads.filled_by(placed.size.ceil_div(rings_per_job), job => {
-    evaluate_job(sums, placed.chunk_up_to(job, rings_per_job), coefficients)
+    evaluate_job(orders, sums, placed.chunk_up_to(job, rings_per_job), coefficients)
   })
 }
 
-fn evaluate_job(sums: [List<Parts>], job: [Placed], coefficients: Coefficients) -> List<List<F64>> {
+fn evaluate_job(
+  orders: [Degree],
+  sums: [List<Parts>],
+  job: [Placed],
+  coefficients: Coefficients,
+) -> List<List<F64>> {
   proved require job.size > 0
-  proved require every placed in job { has_sums_for(placed, sums, coefficients) }
+  proved require every placed in job { has_sums_for(placed, orders, sums, coefficients) }
 
   claim result.size == job.size
   claim every i, placed in job { is_ring_of(result[i], coefficients, placed.ring) }
@@ -204,9 +213,11 @@ fn evaluate_job(sums: [List<Parts>], job: [Placed], coefficients: Coefficients) 
     invariant every i in 0..at { is_ring_of(values[i], coefficients, job[i].ring) }
 
     if plan.points != placed.ring.points { plan = RingPlan.new(placed.ring.points) }
-    ring_values = plan.values(waves_around(sums, placed, coefficients)).map(value => value / lift)
+    folded = waves_around(orders, sums, placed, coefficients)
+    ring_values = plan.values(folded).map(value => value / lift)
     prove is_ring_of(ring_values, coefficients, placed.ring) by {
       unfold model.ring_values(coefficients, placed.ring)
+      unfold plan.modeled(model.waves(coefficients, placed.ring))
     }
 
     values.push(ring_values)
@@ -215,28 +226,44 @@ fn evaluate_job(sums: [List<Parts>], job: [Placed], coefficients: Coefficients) 
   values
 }
 
-// Returns each order's wave at the ring's first point, times `lift`. An order with no coefficients
-// has no sums.
-fn waves_around(sums: [List<Parts>], placed: Placed, coefficients: Coefficients) -> List<Complex> {
-  proved require has_sums_for(placed, sums, coefficients)
+// Returns the waves at the ring's first point, times `lift`, and folded to fit its points.
+fn waves_around(
+  orders: [Degree],
+  sums: [List<Parts>],
+  placed: Placed,
+  coefficients: Coefficients,
+) -> List<Complex> {
+  spec waves = model.waves(coefficients, placed.ring)
 
-  claim identical(result, model.waves(coefficients, placed.ring))
+  proved require has_sums_for(placed, orders, sums, coefficients)
 
-  longitude = within_one_turn(placed.ring.first_longitude_radians)
-  List.filled_by(coefficients.by_order.size, order => {
-    if coefficients.by_order[order].is_empty() { return Complex {} }
+  claim identical(result, folded_waves(waves.size, waves, placed.ring.points))
 
-    Parts { even, odd } = sums[order][placed.slot]
-    wave = if placed.ring.latitude.is_south { even - odd } else { even + odd }
-    if order == 0 { return wave }
+  ring = placed.ring
+  longitude = within_one_turn(ring.first_longitude_radians)
+  var folded = List.filled(ring.points, Complex {})
+  for i, order in orders {
+    invariant identical(folded, folded_waves(after(orders, i), waves, ring.points))
+
+    Parts { even, odd } = sums[i][placed.slot]
+    sum = if ring.latitude.is_south { even - odd } else { even + odd }
 
     // A positive order stands for the negative one too.
-    if longitude == 0.0 {
-      wave * 2.0
+    wave = if order == 0 {
+      sum
+    } else if longitude == 0.0 {
+      sum * 2.0
     } else {
-      wave * 2.0 * Complex.at_angle(F64(order) * longitude)
+      sum * 2.0 * Complex.at_angle(F64(order) * longitude)
     }
-  })
+
+    prove identical(wave, waves[order])
+    proof zeros_change_nothing(after(orders, i), order, waves, ring.points)
+    fold_in(edit folded, order, wave)
+  }
+
+  proof zeros_change_nothing(after(orders, orders.size), waves.size, waves, ring.points)
+  folded
 }
 
 // Takes whole turns off an angle. `% tau` would be off by tau's own rounding error for each of

@@ -6,7 +6,14 @@ part of fourier
 internal spec fn RingPlan.modeled(self, waves: [Complex]) -> List<F64> {
   opaque
 
-  folded = folded_waves(waves.size, waves, @points)
+  @modeled_from(folded_waves(waves.size, waves, @points))
+}
+
+internal spec fn RingPlan.modeled_from(self, folded: [Complex]) -> List<F64> {
+  opaque
+
+  require folded.size == @points
+
   if @points % 2 == 1 { return @transform.modeled(folded).map(value => value.re) }
 
   pairs = @transform.modeled(@packed(folded))
@@ -14,7 +21,7 @@ internal spec fn RingPlan.modeled(self, waves: [Complex]) -> List<F64> {
 }
 
 // Returns the first `count` waves, added up by their order modulo the points.
-spec fn folded_waves(count: Int, waves: [Complex], points: Size) -> List<Complex> {
+internal spec fn folded_waves(count: Int, waves: [Complex], points: Size) -> List<Complex> {
   require 0 <= count <= waves.size, points > 0
 
   claim result.size == points
@@ -24,6 +31,41 @@ spec fn folded_waves(count: Int, waves: [Complex], points: Size) -> List<Complex
   earlier = folded_waves(count - 1, waves, points)
   m = (count - 1) % points
   earlier.with_item_at(m, earlier[m] + waves[count - 1])
+}
+
+// Waves of zero change no bit, so the code can skip the orders that a pattern doesn't use.
+internal proof fn zeros_change_nothing(from: Int, to: Int, waves: [Complex], points: Size) {
+  require 0 <= from <= to <= waves.size, points > 0
+  require every order in from..to { identical(waves[order], Complex {}) }
+
+  claim identical(folded_waves(to, waves, points), folded_waves(from, waves, points))
+
+  if from < to {
+    zeros_change_nothing(from, to - 1, waves, points)
+    has_no_negative_zero(to - 1, waves, points, (to - 1) % points)
+  }
+}
+
+// Adding zero would change a negative zero, but a sum that starts from zero is never one.
+proof fn has_no_negative_zero(count: Int, waves: [Complex], points: Size, m: Int) {
+  require 0 <= count <= waves.size, 0 <= m < points
+
+  spec sum = folded_waves(count, waves, points)[m]
+
+  claim identical(sum + Complex {}, sum)
+
+  if count > 0 {
+    has_no_negative_zero(count - 1, waves, points, m)
+    (earlier, wave) = (folded_waves(count - 1, waves, points)[m], waves[count - 1])
+    sum_is_no_negative_zero(earlier.re, wave.re)
+    sum_is_no_negative_zero(earlier.im, wave.im)
+  }
+}
+
+proof fn sum_is_no_negative_zero(a: F64, b: F64) {
+  require identical(a + 0.0, a)
+
+  claim identical(a + b + 0.0, a + b)
 }
 
 spec fn RingPlan.packed(self, folded: [Complex]) -> List<Complex> {
@@ -122,6 +164,8 @@ internal proof fn values_agree(plan: RingPlan, a: [Complex], b: [Complex], is_op
   folds_agree(a.size, a, b, plan.points, is_opposite)
   (folded_a, folded_b) =
     (folded_waves(a.size, a, plan.points), folded_waves(b.size, b, plan.points))
+  unfold plan.modeled_from(folded_a)
+  unfold plan.modeled_from(folded_b)
   if plan.points % 2 == 1 {
     // A ring of odd size is transformed as it is.
     transforms_agree(plan.transform, folded_a, folded_b, is_opposite)
