@@ -344,6 +344,29 @@ test "a huge ring doesn't hide a tiny one, in a coefficient that it adds nothing
   expect all_bits(sky.analysed(5, 1, 3)) == all_bits(tiny.analysed(5, 1, 3))
 }
 
+test "a huge real part doesn't hide a tiny imaginary one from another latitude" {
+  var sky = one_point(30.0, 1.0, 1e280)
+  sky.add(60.0, 1.0, [1e-280], 1.0)
+  Complex { re, im } = sky.analysed(1).get(1, 1)
+  expect is_near(
+    Complex { re: re / -2.9920671030107452e279, im: im / 1.4536165110050562e-281 },
+    1.0,
+    1.0,
+  )
+}
+
+test "a huge real part doesn't hide a tiny imaginary one from the same latitude, or its mirror" {
+  (huge, tiny) = each((1e170, 1e-170), (1e160, 1e-160))
+  var sky = one_point(30.0, 1.0, huge)
+  sky.add(each(30.0, -30.0), 1.0, [tiny], 1.0)
+  Complex { re, im } = sky.analysed(1).get(1, 1)
+  expect is_near(
+    Complex { re: re / huge, im: im / tiny },
+    -0.29920671030107452,
+    0.25177376517817615,
+  )
+}
+
 test "a coefficient has the same bits, whether or not others are huge" {
   sky = one_point(71.0, 1.0, 1e280)
   (all, one) = (sky.analysed(1_250), sky.analysed(1_220, 1_220))
