@@ -367,6 +367,43 @@ test "a huge real part doesn't hide a tiny imaginary one from the same latitude,
   )
 }
 
+// A point at longitude zero adds only to the real parts. Opposite values at opposite longitudes add
+// only to the imaginary ones, if they have their latitude to themselves.
+test "each part of a coefficient is right, however large the other is" (seed: u32) {
+  var rng = random.new(seed)
+  small = random_sky(edit rng, 1 + rng.below(24))
+  (is_real_huge, bits, huge_bits) = (each(true, false), rng.below(950), each(100, 500, 900))
+  var sky = small.times(F64(1).ldexp(-bits))
+  for i in 0..=rng.below(3) {
+    huge = rng.normal().ldexp(huge_bits + rng.below(100))
+    if is_real_huge {
+      latitude = small.rings[rng.below(small.rings.size)].latitude
+      places = [latitude, latitude.mirrored(), Latitude.from_degrees(90.0 * rng.float())]
+      sky.add_at(places[rng.below(3)], 1.0, [huge])
+    } else {
+      for sign in [1.0, -1.0] { sky.add(41.0 + F64(i), 1.0, [sign * huge], sign) }
+    }
+  }
+
+  (pattern, points) = (sky.analysed(5), small.points())
+  for l in 0..=5 {
+    for m in 0..=l {
+      (found, (re, im)) = (pattern.get(l, m).ldexp(bits), plain.coefficient_of(points, l, m))
+      error = if is_real_huge { found.im - im } else { found.re - re }
+      expect error.abs() <= 1e-14 * F64(points.size)
+    }
+  }
+}
+
+// The imaginary part is in proportion to so small a longitude.
+test "one point gives both parts in full, however far apart they are" {
+  (value, longitude) = (each(1e100, 1e300), each(1e-200, 1e-305, 1e-315, 5e-324))
+  var sky = Sky {}
+  sky.add(30.0, 1.0, [value], longitude)
+  Complex { re, im } = sky.analysed(1).get(1, 1)
+  expect (im / (-re * longitude) - 1.0).abs() <= 1e-14
+}
+
 test "a coefficient has the same bits, whether or not others are huge" {
   sky = one_point(71.0, 1.0, 1e280)
   (all, one) = (sky.analysed(1_250), sky.analysed(1_220, 1_220))
