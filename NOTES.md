@@ -7,7 +7,9 @@
 
 ## Rules that must always hold
 1. A starting term that isn't zero never becomes zero because it's too small. A ring's value, or an
-   analysed coefficient, does so only if no float can hold it.
+   analysed coefficient, does so only if no float can hold it. That goes for a coefficient's real and
+   imaginary parts separately, though rounding may lose a small term beside a large one in the same part,
+   or on the same ring.
 2. A harmonic has exactly the same value at mirrored latitudes, or exactly the opposite one. So on
    either grid, a map that's equal on mirrored rings analyses to exactly zero wherever degree + order
    is odd, and an opposite one does wherever it's even.

@@ -98,6 +98,9 @@ weight or first longitude that isn't finite, is refused with its ring's index.
 
 A ring holds F64s, so a value below about 2.5e-324 is zero there. Only `harmonic` goes lower.
 
+Neither part of an analysed coefficient underflows because the other is large. Ordinary rounding may still
+lose a small term beside a large one in the same part, or on the same ring.
+
 ## Accuracy and speed
 
 These are the errors of 1,200 random harmonics of each degree, against 200-bit arithmetic, as a fraction
@@ -243,7 +246,7 @@ are in proved.stet.
 - On either grid, a map that's equal on mirrored rings gives exactly zero wherever degree + order is odd,
   and an opposite one does wherever it's even.
 - Nothing underflows on the way to a coefficient, whether it's the harmonics, the weights or the values
-  that are tiny. Without refinement, both grids accept values of 1e280.
+  that are tiny, and however large its other part is. Without refinement, both grids accept values of 1e280.
 - A program that analyses 100,000 rings to degree 500 peaks below 500 MB. One that analyses to degree
   6,100 holds less than 300 MB beside its pattern.
 

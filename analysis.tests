@@ -348,11 +348,8 @@ test "a huge real part doesn't hide a tiny imaginary one from another latitude" 
   var sky = one_point(30.0, 1.0, 1e280)
   sky.add(60.0, 1.0, [1e-280], 1.0)
   Complex { re, im } = sky.analysed(1).get(1, 1)
-  expect is_near(
-    Complex { re: re / -2.9920671030107452e279, im: im / 1.4536165110050562e-281 },
-    1.0,
-    1.0,
-  )
+  expect (re / -2.9920671030107452e279 - 1.0).abs() <= 1e-13
+  expect (im / 1.4536165110050562e-281 - 1.0).abs() <= 1e-13
 }
 
 test "a huge real part doesn't hide a tiny imaginary one from the same latitude, or its mirror" {
@@ -360,11 +357,8 @@ test "a huge real part doesn't hide a tiny imaginary one from the same latitude,
   var sky = one_point(30.0, 1.0, huge)
   sky.add(each(30.0, -30.0), 1.0, [tiny], 1.0)
   Complex { re, im } = sky.analysed(1).get(1, 1)
-  expect is_near(
-    Complex { re: re / huge, im: im / tiny },
-    -0.29920671030107452,
-    0.25177376517817615,
-  )
+  expect (re / huge + 0.29920671030107452).abs() <= 1e-13
+  expect (im / tiny - 0.25177376517817615).abs() <= 1e-13
 }
 
 // A point at longitude zero adds only to the real parts. Opposite values at opposite longitudes add

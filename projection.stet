@@ -7,7 +7,7 @@ import ./order_sums { Parts, Rows, lanes }
 import ./recurrence { Step }
 import ./refusal { Degree, max_degree }
 import ./scaled { Scaled, band_bits, band_top, scale_bits }
-import ./wide { Wide }
+import ./wide { Wide, WideReal }
 
 // One order's sum of weight * value * e^(-i * order * longitude), over a parallel's points in each
 // hemisphere.
@@ -69,7 +69,8 @@ internal fn add_order(
 data Factors {
   re: [F64; lanes] = [0.0; lanes],
   im: [F64; lanes] = [0.0; lanes],
-  exponent: [Int; lanes] = [0; lanes],
+  re_exponent: [Int; lanes] = [0; lanes],
+  im_exponent: [Int; lanes] = [0; lanes],
 }
 
 const one: Ratio = Scaled.from_float(1.0)
@@ -82,7 +83,17 @@ fn Factors.set(edit self, lane: Int, wave: Wide, ratio: Ratio, lift_bits: LiftBi
   if ratio.is_zero() { return }
   fraction = wave.fraction * (F64(ratio.mantissa) / F64(band_top))
   (@re[lane], @im[lane]) = (fraction.re, fraction.im)
-  @exponent[lane] = wave.exponent + ratio.scale * scale_bits + band_bits + lift_bits
+  bits = ratio.scale * scale_bits + band_bits + lift_bits
+  (@re_exponent[lane], @im_exponent[lane]) =
+    (exponent_for(wave.re(), bits), exponent_for(wave.im(), bits))
+}
+
+// The recurrence's terms are below 2^30, so up to this exponent they can't overflow.
+const safe_exponent = 900
+
+// A part that's zero has to stay zero, so the other's exponent mustn't make its term infinite.
+fn exponent_for(part: WideReal, bits: Int) -> Int {
+  if part.fraction == 0.0 { min(part.exponent + bits, safe_exponent) } else { part.exponent + bits }
 }
 
 // Adding across a vector is slow, so a term's sum stays in this many pieces until every parallel is
@@ -109,31 +120,53 @@ simd fn add_lanes(
 
   // Only the terms of the rows are used, and not their sums.
   var rows = start
+  has_two_exponents = even.re_exponent != even.im_exponent or odd.re_exponent != odd.im_exponent
   for k, step in steps {
     invariant every i in 0..lanes { rows.fits(i) and rows.scale[i].abs() <= 16_000_000 + 3 * k }
 
     // The next step waits on this one, so it goes first and the sums fill the gaps.
     (terms, scales) = (rows.current, rows.scale)
     rows.advance(step, heights)
-    sums[k].even.add(even, terms, scales)
-    sums[k].odd.add(odd, terms, scales)
+    sums[k].even.add(even, terms, scales, has_two_exponents)
+    sums[k].odd.add(odd, terms, scales, has_two_exponents)
   }
 }
 
 // Adds each lane's term times its factor. Their exponents are joined before either is a float, so a
 // tiny term counts in full if its factor is large.
-inline fn Running.add(edit self, factors: Factors, terms: [Int; lanes], scales: [Int; lanes]) {
+inline fn Running.add(
+  edit self,
+  factors: Factors,
+  terms: [Int; lanes],
+  scales: [Int; lanes],
+  has_two_exponents: Bool,
+) {
+  for_re = floats(terms, scales, factors.re_exponent)
+  for_im = if has_two_exponents { floats(terms, scales, factors.im_exponent) } else { for_re }
   var re = [0.0; lanes], im = [0.0; lanes]
   for lane in 0..lanes {
-    term = F64(terms[lane]) * power_of_two(factors.exponent[lane] +% scales[lane] *% scale_bits)
-    re[lane] = term * factors.re[lane]
-    im[lane] = term * factors.im[lane]
+    re[lane] = for_re[lane] * factors.re[lane]
+    im[lane] = for_im[lane] * factors.im[lane]
   }
 
   for i in 0..half {
     @re[i] += re[i] + re[i + half]
     @im[i] += im[i] + im[i + half]
   }
+}
+
+// Returns each lane's term * 256^scale * 2^exponent.
+inline fn floats(
+  terms: [Int; lanes],
+  scales: [Int; lanes],
+  exponents: [Int; lanes],
+) -> [F64; lanes] {
+  var values = [0.0; lanes]
+  for lane in 0..lanes {
+    values[lane] = F64(terms[lane]) * power_of_two(exponents[lane] +% scales[lane] *% scale_bits)
+  }
+
+  values
 }
 
 fn Running.total(self) -> Complex {

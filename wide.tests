@@ -1,5 +1,3 @@
-fn Wide.in_units_of(self, exponent: Int) -> Complex { @fraction.ldexp(@exponent - exponent) }
-
 test "wide numbers add as floats do, at any exponent" (a: i16, b: i16, shift: i8, exponent: i16) {
   (x, y) = (Complex { re: F64(a), im: 0.1 }, Complex { re: 0.3, im: F64(b) }.ldexp(shift))
   (wide_x, wide_y) = (Wide.new(x, exponent), Wide.new(y, exponent))
@@ -23,4 +21,11 @@ test "a huge number that cancels leaves room for a tiny one" {
   (huge, tiny) = (Wide.new(Complex { re: 3.0 }, 2_000), Wide.new(Complex { im: 5.0 }, -2_000))
   expect huge.plus(huge.negated()).plus(tiny) == tiny
   expect Wide.new(Complex {}, 2_000).plus(tiny) == tiny
+}
+
+test "each part adds as a float does, however far it is from the other" (a: i8, b: i8, gap: i16) {
+  (x, y) = (F64(a) + 0.1, F64(b) / 3.0)
+  first = Wide.new(Complex { re: y }, 0).plus(Wide.new(Complex { im: x }, gap))
+  sum = first.plus(Wide.new(Complex { im: y }, gap)).plus(Wide.new(Complex { re: x }, 0))
+  expect sum.re().in_units_of(0) == x + y and sum.im().in_units_of(gap) == x + y
 }
