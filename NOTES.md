@@ -22,7 +22,8 @@
 7. `to_float` gives the nearest float, at every size. A tie goes to the even float.
 8. The memory that `evaluate` or `analyse` holds for each order at each latitude totals at most 300 MB,
    or the size of the stored pattern if that's larger, however many rings are passed. Nothing is refused
-   for it. Refinement may also hold copies of the map and the pattern.
+   for it. Refinement may also hold copies of the map and the pattern, and what's held for each ring is
+   extra, as README.md gives it.
 9. Evaluating a pattern of degree L on its Gauss-Legendre grid and analysing the map gives it back. Each
    coefficient is within 1e-14 × (L + 2)^1.5 of the largest one's size, if that's from 1e-250 to 1e250.
 10. No bit of an analysed coefficient depends on the order of the rings, or on the number of cores.

@@ -137,6 +137,16 @@ work through them in batches that fit. What they return is extra, and so are eac
 order (up to 17 MB) and one size of ring. A refinement also holds a copy of the map and two more of the
 pattern. Running out of memory isn't a `Refusal`, and stops the program.
 
+They also hold memory for each ring, which that limit doesn't cover. These figures are for rings of one
+point, so analysing 4,000,000 of those takes about 0.8 GB, or 1.7 GB with refinements. Each further point
+adds 8 bytes to what `evaluate` returns, and to a refinement's copy of the map.
+
+| Call | Held for each ring, roughly |
+|-|-:|
+| `evaluate`, with what it returns | 50 bytes |
+| `analyse` | 190 bytes |
+| `analyse`, with refinements | 410 bytes |
+
 ## What's proved
 
 These rules are proved for every input. That the numbers are the true harmonics and coefficients is only
@@ -249,6 +259,7 @@ are in proved.stet.
   that are tiny, and however large its other part is. Without refinement, both grids accept values of 1e280.
 - A program that analyses 100,000 rings to degree 500 peaks below 500 MB. One that analyses to degree
   6,100 holds less than 300 MB beside its pattern.
+- On 4,000,000 rings, each call holds at most a tenth more for each ring than the table above gives.
 
 slow/every_order.stet checks the addition theorem at degree 100,000. It's too slow for `stet test`, so
 build and run it after changing the recurrence.
