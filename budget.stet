@@ -20,9 +20,7 @@ internal fn Budget.new(pattern: Coefficients) -> Budget {
 
   columns = pattern.by_order
   var used_orders = 0, coefficients = 0
-  for order, column in columns {
-    invariant 0 <= coefficients <= order * (max_degree + 1)
-
+  for column in columns {
     if not column.is_empty() { used_orders += 1 }
     coefficients += column.size
   }

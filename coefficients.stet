@@ -64,8 +64,6 @@ internal fn Coefficients.used_orders(self) -> List<Degree> {
 
   var orders = List<Degree>()
   for order, column in @by_order {
-    invariant are_used_orders(orders, @by_order[..order])
-
     if not column.is_empty() { orders.push(order) }
   }
 

@@ -58,7 +58,7 @@ proof fn has_no_negative_zero(count: Int, waves: [Complex], points: Size, m: Int
     has_no_negative_zero(count - 1, waves, points, m)
     (earlier, wave) = (folded_waves(count - 1, waves, points)[m], waves[count - 1])
     sum_is_no_negative_zero(earlier.re, wave.re)
-    sum_is_no_negative_zero(earlier.im, wave.im)
+    sum_is_no_negative_zero(earlier.im, wave.im)  // The imaginary parts go the same way.
   }
 }
 
@@ -160,10 +160,12 @@ internal proof fn values_agree(plan: RingPlan, a: [Complex], b: [Complex], is_op
   claim every j in 0..plan.points { agree(plan.modeled(a)[j], plan.modeled(b)[j], is_opposite) }
 
   unfold plan.modeled(a)
-  unfold plan.modeled(b)
+  unfold plan.modeled(b)  // Both sides take the same steps.
   folds_agree(a.size, a, b, plan.points, is_opposite)
   (folded_a, folded_b) =
     (folded_waves(a.size, a, plan.points), folded_waves(b.size, b, plan.points))
+
+  // What was folded is then transformed.
   unfold plan.modeled_from(folded_a)
   unfold plan.modeled_from(folded_b)
   if plan.points % 2 == 1 {
