@@ -209,7 +209,7 @@ are in proved.stet.
   but the prover doesn't know it, so that's only tested.
 - The proofs take Stet's own libraries and threads as correct, and suppose that memory doesn't run out.
 - It's only tested that these never panic: making a grid, making or reading a latitude, and `Scaled`'s
-  `to_float`, `log10` and printing. `stet add` warns of more (3 calls of `panic`, 73 guards and a loop),
+  `to_float`, `log10` and printing. `stet add` warns of more (3 calls of `panic`, 87 guards and a loop),
   since it doesn't use these proofs.
 
 ## What's checked on every call
