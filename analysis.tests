@@ -99,6 +99,39 @@ test "rings of my own give their sums, even with too few points" {
   expect some_orders.get(0, 0) == Complex {} and some_orders.get(4, 4) == Complex {}
 }
 
+test "a huge first longitude is as accurate as a small one" {
+  (longitude, re, im) = each(
+    (1e15, 1.8950122664117437, -0.7221269775349373),
+    (-1e100, -2.0233559138564244, 0.13627071364365508),
+  )
+  var sky = Sky {}
+  sky.add(30.0, 2.0, [1.0, 2.0, 4.0], longitude)
+  expect is_near(sky.analysed(3).get(3, 2), re, im)
+}
+
+test "a map of only the poles has only order 0" {
+  var sky = Sky {}
+  sky.add(90.0, 1.0, [1.0, 2.0, 4.0], 0.5)
+  sky.add(-90.0, 0.5, [6.0])
+  pattern = sky.analysed(3)
+  for l, re in [2.8209479177387814, 1.9544100476116797, 6.3078313050504001, 2.9854106607209231] {
+    expect is_near(pattern.get(l, 0), re)
+    for m in 1..=l { expect pattern.get(l, m) == Complex {} }
+  }
+}
+
+test "an analysed pattern can be changed, inside and outside what was asked for" {
+  var pattern = own_rings().picked([0, 1]).analysed(2, 1, 2)
+  pattern.set(0, 0, 1.0)
+  pattern.set(2, 1, 0.0)
+  pattern.set(6, 4, 0.0, 0.5)
+  ring = Ring { latitude: Latitude.from_degrees(10.0), points: 3 }
+  values = harmonics.evaluate(pattern, [ring])[0]
+  for j, expected in [-1.4811919496311607, 0.76466123505730292, 1.5628150898954922] {
+    expect (values[j] - expected).abs() <= 1e-13
+  }
+}
+
 test "no rings give zeros" {
   expect Sky {}.analysed(3).by_order.flatten() == List.filled(10, Complex {})
 }
@@ -133,6 +166,27 @@ test "a number that isn't finite is refused with its ring, even one that has no 
   expect sky.analysed(4) fails :weight_not_finite(2)
   sky.values[1][0] = bad
   expect sky.analysed(4) fails :value_not_finite(1)
+}
+
+// Returns the words that a request to degree 4 is refused in.
+fn Sky.refusal(self, lowest: Int = 0, highest: Int? = none, refinements: Int = 0) -> Text {
+  _ = @analysed(4, lowest, highest, refinements) catch reason { return "{reason}" }
+  "accepted"
+}
+
+test "several faults are refused one at a time, in a fixed order" {
+  var sky = Sky { weights: [F64.infinity()], values: [[1.0, 2.0]] }
+  sky.rings.push(Ring { latitude: Latitude.from_degrees(30.0), points: 2 })
+  sky.rings.push(Ring { latitude: Latitude.from_degrees(-60.0), points: 1 })
+  expect sky.refusal(3, 2, -1) == "the lowest order, 3, is above the highest, 2"
+  expect sky.refusal(refinements: -1) == "the number of refinements, -1, is negative"
+  expect sky.refusal() == "the number of weights, 1, isn't the number of rings, 2"
+  sky.weights.push(1.0)
+  expect sky.refusal() == "the number of rows of values, 1, isn't the number of rings, 2"
+  sky.values.push([F64.nan()])
+  expect sky.refusal() == "the weight of ring 0 isn't finite"
+  sky.weights[0] = 1.0
+  expect sky.refusal() == "a value on ring 1 isn't finite"
 }
 
 test "a sum that overflows is refused" {
@@ -448,6 +502,15 @@ test "three refinements bring two harmonics closer on HEALPix" {
   expect is_near(back.get(8, 0), 0.99967523492432224)
     and is_near(back.get(0, 0), -0.0000701036902821)
   expect back.get(3, 0) == Complex {} and back.get(8, 1) == Complex {}
+}
+
+test "some of a map's orders can be refined without the others" {
+  var pattern = two_harmonics()
+  pattern.set(5, 2, 0.5, 0.5)
+  back = Sky.on(Grid.healpix(4), pattern).analysed(8, 1, 2, refinements: 3)
+  expect is_near(back.get(3, 1), 0.24999999723041713, -0.99999998892166852)
+  expect is_near(back.get(5, 2), 0.49999946698765406, 0.49999977510155511)
+  expect back.get(8, 0) == Complex {}
 }
 
 // Returns what a pattern leaves of the map.

@@ -50,6 +50,13 @@ test "a term that stays below every float keeps its digits" {
   expect "{value_at(100_000, 100_000, 89.99999999999999)}" == "3.043184e-1560550"
 }
 
+test "a negative harmonic that's below every float keeps its sign" {
+  value = value_at(30_001, 30_001, 71.0)
+  expect "{value}" == "-2.323169e-14621" and "{value.negated()}" == "2.323169e-14621"
+  expect not value.is_zero() and value.to_float().bits() == F64(-0.0).bits()
+  expect (each(value, value.negated()).log10() + 14_620.633919194838).abs() <= 1e-9
+}
+
 test "a harmonic at the bottom of the floats converts to the nearest one" {
   (order, degrees, expected) = each(
     (11_412, 20.0, 1.60364199409174e-308),
