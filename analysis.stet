@@ -5,6 +5,7 @@
 import parallel as threads
 import ./coefficients { Coefficients }
 import ./complex { Complex }
+import ./evaluation
 import ./fourier { RingPlan }
 import ./latitude { Parallel }
 import ./map_rows { Row, check_map, in_fixed_order, is_fault, is_map, rows_of }
@@ -128,7 +129,7 @@ fn remainder(rows: [Row], pattern: Coefficients) -> List<List<F64>> fails Refusa
     result.size == rows.size and every i, row in rows { result[i].size == row.values.size }
   }
 
-  var left = rings.evaluate(pattern, rows.map(row => row.ring))
+  var left = evaluation.evaluate(pattern, rows.map(row => row.ring))
   for i, edit values in left {
     for j, edit value in values { value = rows[i].values[j] - value }
   }

@@ -5,6 +5,7 @@ pub module
 import ./analysis { Harmonics }
 import ./coefficients
 import ./complex
+import ./evaluation
 import ./grid
 import ./latitude
 import ./map_rows
@@ -54,8 +55,8 @@ pub fn evaluate(pattern: Coefficients, around: [Ring]) -> List<List<F64>> fails 
   // Each ring gets the values that it has alone, and a call is refused only if one of them would
   // be.
   claim succeeds == every ring in around { model.is_accepted(pattern, ring) }
-  claim if succeeds { rings.are_values_of(result, pattern, around) }
-  claim if fails reason { rings.is_reason(reason, around) }
+  claim if succeeds { evaluation.are_values_of(result, pattern, around) }
+  claim if fails reason { evaluation.is_reason(reason, around) }
 
   claim if succeeds {
     every i, ring in around { result[i].size == ring.points }
@@ -68,7 +69,7 @@ pub fn evaluate(pattern: Coefficients, around: [Ring]) -> List<List<F64>> fails 
     }
   }
 
-  rings.evaluate(pattern, around)
+  evaluation.evaluate(pattern, around)
 }
 
 // Returns the pattern of a map, which has a weight and a row of values for each ring. Coefficient

@@ -1,5 +1,6 @@
+import math { tau }
 import random
-import ./harmonics { harmonic }
+import ./harmonics { Latitude, harmonic }
 import ./plain { Term }
 
 type SmallDegree = Int where 0 <= it <= 400
