@@ -73,9 +73,9 @@ internal fn Coefficients.used_orders(self) -> List<Degree> {
 // True if the orders rise, each has coefficients, and those before, between and after have none.
 internal spec fn are_used_orders(orders: [Degree], columns: [List<Complex>]) -> Bool {
   orders.size == columns.count(column => column.size > 0)
-    and are_unused(after(orders, orders.size), columns.size, columns)
+    and are_unused(order_after_last(orders), columns.size, columns)
     and every i, order in orders {
-      are_unused(after(orders, i), order, columns)
+      are_unused(order_after_last(orders[..i]), order, columns)
         and order < columns.size
         and columns[order].size > 0
     }
@@ -85,11 +85,9 @@ spec fn are_unused(from: Int, to: Int, columns: [List<Complex>]) -> Bool {
   0 <= from <= to <= columns.size and every order in from..to { columns[order].size == 0 }
 }
 
-// Returns the order that follows the first `count` of these.
-internal spec fn after(orders: [Degree], count: Int) -> Int {
-  require 0 <= count <= orders.size
-
-  if count == 0 { 0 } else { orders[count - 1] + 1 }
+// Returns the order that follows the last of these, or 0 if there are none.
+internal spec fn order_after_last(orders: [Degree]) -> Int {
+  if orders.size == 0 { 0 } else { orders[orders.size - 1] + 1 }
 }
 
 // Sets the coefficient of one harmonic. A real pattern has no imaginary part at order 0.

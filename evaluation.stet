@@ -3,7 +3,7 @@
 
 import parallel as threads
 import ./budget { Budget }
-import ./coefficients { Coefficients, after, are_used_orders }
+import ./coefficients { Coefficients, are_used_orders, order_after_last }
 import ./complex { Complex }
 import ./fourier { RingPlan, fold_in, folded_waves, zeros_change_nothing }
 import ./latitude { Parallel }
@@ -40,7 +40,8 @@ internal fn evaluate(
   indexes.sort_by_int(index => rings[index].latitude.parallel.height)
 
   // Nothing after this visits an order that isn't used, since there may be 100,000 of them.
-  (orders, budget) = (coefficients.used_orders(), Budget.new(coefficients))
+  orders = coefficients.used_orders()
+  budget = Budget.new(coefficients, orders)
   var values = List.filled(rings.size, List<F64>()), first = 0
   while first < indexes.size {
     invariant has_done(first, indexes, values, coefficients, rings)
@@ -110,7 +111,8 @@ fn evaluate_batch(
   budget: Budget,
   rings: [Ring],
 ) -> List<List<F64>> {
-  proved require are_used_orders(orders, coefficients.by_order), budget == Budget.new(coefficients)
+  proved require are_used_orders(orders, coefficients.by_order)
+  proved require budget == Budget.new(coefficients, orders)
   proved require every ring in rings { ring.points > 0 }
 
   claim min(rings.size, 1) <= result.size <= rings.size
@@ -240,7 +242,7 @@ fn waves_around(
   longitude = within_one_turn(ring.first_longitude_radians)
   var folded = List.filled(ring.points, Complex {})
   for i, order in orders {
-    invariant identical(folded, folded_waves(after(orders, i), waves, ring.points))
+    invariant identical(folded, folded_waves(order_after_last(orders[..i]), waves, ring.points))
 
     Parts { even, odd } = sums[i][placed.slot]
     sum = if ring.latitude.is_south { even - odd } else { even + odd }
@@ -255,10 +257,10 @@ fn waves_around(
     }
 
     prove identical(wave, waves[order])
-    proof zeros_change_nothing(after(orders, i), order, waves, ring.points)
+    proof zeros_change_nothing(order_after_last(orders[..i]), order, waves, ring.points)
     fold_in(edit folded, order, wave)
   }
 
-  proof zeros_change_nothing(after(orders, orders.size), waves.size, waves, ring.points)
+  proof zeros_change_nothing(order_after_last(orders), waves.size, waves, ring.points)
   folded
 }
