@@ -1,6 +1,6 @@
 import math { tau }
 import random
-import ./harmonics { Latitude, harmonic }
+import ./harmonics { Complex, Latitude, harmonic }
 import ./plain { Term }
 
 type SmallDegree = Int where 0 <= it <= 400
