@@ -1,16 +1,14 @@
-// Adds up one order's harmonics on many parallels. This is where the time goes, so the recurrence
-// runs on vectors, with a parallel in each lane. No lane's result depends on another's.
+// Adds up one order's harmonics on many parallels. This is where the time goes, so it works on
+// vectors, with a parallel in each lane. No lane's result depends on another's.
 
 import ./complex { Complex }
+import ./lane_terms { Follower, Lane, LaneTerms, lanes }
 import ./latitude { Height, Parallel }
-import ./model {
-  ModelTerms, is_within, plus_term, rescalings, scaled_down, shrunk, sums_after, terms_after,
-}
+import ./model { plus_term, shrunk, sums_after, terms_after }
 import ./recurrence { Step }
 import ./refusal { Degree, max_degree }
 import ./scaled { Scaled, band_top, scale_bits }
 
-internal const lanes = 16
 const scale_factor = F64(1 << scale_bits)
 
 // A float below 2e-308 has too few digits to work with. So from the weights on, a ring is worked
@@ -99,76 +97,61 @@ simd fn sum_lanes(
       and identical(result[i].parts, sums_after(steps.size, steps, weights, starts[i], heights[i]))
   }
 
-  var rows = Rows {}, height: [Height; lanes] = [0; lanes]
+  var terms = LaneTerms {}, sums = LaneSums {}, height: [Height; lanes] = [0; lanes]
   for lane in 0..lanes {
-    rows.current[lane] = starts[lane].mantissa
-    rows.scale[lane] = starts[lane].scale
+    terms.current[lane] = starts[lane].mantissa
+    terms.scale[lane] = starts[lane].scale
     height[lane] = heights[lane]
   }
 
   for k, step in steps {
-    invariant every i in 0..lanes { height[i] == heights[i] and rows.fits(i) }
+    invariant every i in 0..lanes { height[i] == heights[i] and terms.fits(i) }
     invariant every i in 0..lanes {
-      rows.terms(i) == terms_after(k, steps, starts[i], heights[i])
+      terms.modeled(i) == terms_after(k, steps, starts[i], heights[i])
     }
 
     invariant every i in 0..lanes {
-      identical(rows.parts(i), sums_after(k, steps, weights, starts[i], heights[i]))
+      identical(sums.in_lane(i), sums_after(k, steps, weights, starts[i], heights[i]))
     }
 
-    rows.add(weights[k])
-    rows.advance(step, height)
+    sums.add(terms, weights[k])
+    terms.advance_with(edit sums, step, height)
   }
 
   var totals = [ScaledParts { parts: Parts { even: Complex {}, odd: Complex {} }, scale: 0 }; lanes]
   for lane in 0..lanes {
-    totals[lane] = ScaledParts { parts: rows.parts(lane), scale: rows.scale[lane] }
+    totals[lane] = ScaledParts { parts: sums.in_lane(lane), scale: terms.scale[lane] }
   }
 
   totals
 }
 
-// Each lane's two terms and its sums, laid out so that a field is a vector.
-internal data Rows {
-  previous: [Int; lanes] = [0; lanes],
-  current: [Int; lanes] = [0; lanes],
-  scale: [Int; lanes] = [0; lanes],
+// Each lane's sums, laid out so that a field is a vector.
+data LaneSums {
   even_re: [F64; lanes] = [0.0; lanes],
   even_im: [F64; lanes] = [0.0; lanes],
   odd_re: [F64; lanes] = [0.0; lanes],
   odd_im: [F64; lanes] = [0.0; lanes],
 }
 
-type Lane = Int where 0 <= it < lanes
-
-inline fn Rows.parts(self, lane: Lane) -> Parts {
+inline fn LaneSums.in_lane(self, lane: Lane) -> Parts {
   Parts {
     even: Complex { re: @even_re[lane], im: @even_im[lane] },
     odd: Complex { re: @odd_re[lane], im: @odd_im[lane] },
   }
 }
 
-internal spec fn Rows.fits(self, lane: Lane) -> Bool {
-  is_within(@previous[lane], band_top) and is_within(@current[lane], band_top)
-}
-
-spec fn Rows.terms(self, lane: Lane) -> ModelTerms {
-  require @fits(lane)
-
-  ModelTerms { previous: @previous[lane], current: @current[lane], scale: @scale[lane] }
-}
-
 // Adds each lane's current term, times the weight, to its sums. The weight's lift comes off the
 // term, so that it doesn't make the sums overflow any sooner.
-inline fn Rows.add(edit self, weight: Parts) {
-  proved require every i in 0..lanes { @fits(i) }
+inline fn LaneSums.add(edit self, terms: LaneTerms, weight: Parts) {
+  proved require every i in 0..lanes { terms.fits(i) }
 
   claim every i in 0..lanes {
-    identical(@parts(i), plus_term((old self).parts(i), @current[i], weight))
+    identical(@in_lane(i), plus_term((old self).in_lane(i), terms.current[i], weight))
   }
 
   for lane in 0..lanes {
-    term = F64(@current[lane]) / lift
+    term = F64(terms.current[lane]) / lift
     @even_re[lane] = term.mul_add(weight.even.re, @even_re[lane])
     @even_im[lane] = term.mul_add(weight.even.im, @even_im[lane])
     @odd_re[lane] = term.mul_add(weight.odd.re, @odd_re[lane])
@@ -176,85 +159,18 @@ inline fn Rows.add(edit self, weight: Parts) {
   }
 }
 
-// This is Terms.advance, in every lane.
-internal inline fn Rows.advance(edit self, step: Step, heights: [Height; lanes]) {
-  proved require every i in 0..lanes { @fits(i) and @scale[i].abs() <= 1 << 60 }
-
-  claim every i in 0..lanes {
-    @fits(i) and @terms(i) == (old self).terms(i).stepped(step, heights[i])
+pub LaneSums is Follower {
+  inline fn follow(edit self, lane: Lane, has_moved: Bool) {
+    @even_re[lane] = if has_moved { @even_re[lane] / scale_factor } else { @even_re[lane] }
+    @even_im[lane] = if has_moved { @even_im[lane] / scale_factor } else { @even_im[lane] }
+    @odd_re[lane] = if has_moved { @odd_re[lane] / scale_factor } else { @odd_re[lane] }
+    @odd_im[lane] = if has_moved { @odd_im[lane] / scale_factor } else { @odd_im[lane] }
   }
 
-  claim every i in 0..lanes {
-    identical(@parts(i), shrunk((old self).parts(i), @scale[i] - (old @scale)[i]))
-  }
-
-  limit = band_top >> step.shift
-  var next = [0; lanes]
-  for lane in 0..lanes {
-    next[lane] = step.next_term(heights[lane], @previous[lane], @current[lane])
-  }
-
-  // Each pass takes 8 bits off every term that's outside the band, so three are enough.
-  spec first = next
-  for pass in 0..3 {
-    invariant every i in 0..lanes {
-      moves = min(pass, rescalings(first[i], limit))
-      next[i] == scaled_down(first[i], moves) and @has_moved(old self, i, moves)
-    }
-
-    if are_within(next, limit) { break }
-    @rescale(edit next, limit)
-  }
-
-  for lane in 0..lanes {
-    @previous[lane] = @current[lane]
-    @current[lane] = next[lane] <<% step.shift
+  spec fn has_followed(self, earlier: LaneSums, lane: Lane, moves: Int) -> Bool {
+    identical(@in_lane(lane), shrunk(earlier.in_lane(lane), moves))
   }
 }
-
-// Takes one step of the scale counter, in each lane whose next term has left the band.
-inline fn Rows.rescale(edit self, edit next: [Int; lanes], limit: Int) {
-  proved require is_limit(limit), every scale in @scale { scale < Int.max_value() }
-
-  claim every i in 0..lanes {
-    moves = Int(not is_within((old next)[i], limit))
-    next[i] == scaled_down((old next)[i], moves) and @has_moved(old self, i, moves)
-  }
-
-  for lane in 0..lanes {
-    has_left = u64.wrap(next[lane] +% limit) >= u64.wrap(2 *% limit)
-    next[lane] = if has_left { next[lane] >> scale_bits } else { next[lane] }
-    @current[lane] = if has_left { @current[lane] >> scale_bits } else { @current[lane] }
-    @scale[lane] = if has_left { @scale[lane] +% 1 } else { @scale[lane] }
-    @even_re[lane] = if has_left { @even_re[lane] / scale_factor } else { @even_re[lane] }
-    @even_im[lane] = if has_left { @even_im[lane] / scale_factor } else { @even_im[lane] }
-    @odd_re[lane] = if has_left { @odd_re[lane] / scale_factor } else { @odd_re[lane] }
-    @odd_im[lane] = if has_left { @odd_im[lane] / scale_factor } else { @odd_im[lane] }
-  }
-}
-
-// True if a lane has had so many steps of its scale counter, which its term and its sums have
-// followed.
-spec fn Rows.has_moved(self, earlier: Rows, lane: Lane, moves: Int) -> Bool {
-  @scale[lane] == earlier.scale[lane] + moves
-    and @current[lane] == scaled_down(earlier.current[lane], moves)
-    and identical(@parts(lane), shrunk(earlier.parts(lane), moves))
-}
-
-// A term is in the band if adding `limit` puts it below twice that. It's a power of two, so one
-// test of all the lanes' bits tells whether any has left.
-inline fn are_within(terms: [Int; lanes], limit: Int) -> Bool {
-  proved require is_limit(limit)
-
-  claim result == every i in 0..lanes { is_within(terms[i], limit) }
-
-  var bits: u64 = 0
-  for lane in 0..lanes { bits |= u64.wrap(terms[lane] +% limit) }
-
-  bits < u64.wrap(2 *% limit)
-}
-
-spec fn is_limit(limit: Int) -> Bool { 1 << 44 <= limit <= 1 << 60 and limit & (limit - 1) == 0 }
 
 // Applies the scale, the lift, and the factor of the latitude's sine that odd harmonics lack in the
 // recurrence.

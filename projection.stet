@@ -2,8 +2,9 @@
 // the lanes run the same recurrence, and each term is summed across them.
 
 import ./complex { Complex }
+import ./lane_terms { LaneTerms, lanes }
 import ./latitude { Height, Parallel, Ratio }
-import ./order_sums { Parts, Rows, lanes }
+import ./order_sums { Parts }
 import ./recurrence { Step }
 import ./refusal { Degree, max_degree }
 import ./scaled { Scaled, band_bits, band_top, scale_bits }
@@ -33,11 +34,12 @@ internal fn add_order(
   var running = List.filled(steps.size, RunningParts {})
   for first in 0..parallels.size by lanes {
     // Spare lanes stay at zero. So does a pole's above order 0, however large its waves are.
-    var rows = Rows {}, heights: [Height; lanes] = [0; lanes], even = Factors {}, odd = Factors {}
+    var starts = LaneTerms {}, heights: [Height; lanes] = [0; lanes]
+    var even = Factors {}, odd = Factors {}
     for lane, parallel in parallels[first..].first_items(lanes) {
       start = recurrence.starting_term(order, parallel)
       if start.is_zero() { continue }
-      (rows.current[lane], rows.scale[lane]) = (start.mantissa, start.scale)
+      (starts.current[lane], starts.scale[lane]) = (start.mantissa, start.scale)
       heights[lane] = parallel.height
 
       // Mirrored rings meet here, so what's equal or opposite on them cancels exactly.
@@ -48,7 +50,7 @@ internal fn add_order(
       odd.set(lane, north.plus(south.negated()), parallel.sine, lift_bits)
     }
 
-    add_lanes(edit running, steps, rows, heights, even, odd)
+    add_lanes(edit running, steps, starts, heights, even, odd)
   }
 
   // Term k is part of three harmonics, as Step describes.
@@ -103,32 +105,31 @@ const half = lanes / 2
 data Running { re: [F64; half] = [0.0; half], im: [F64; half] = [0.0; half] }
 data RunningParts { even: Running = Running {}, odd: Running = Running {} }
 
-spec fn can_start(rows: Rows) -> Bool {
-  every i in 0..lanes { rows.fits(i) and rows.scale[i].abs() <= 16_000_000 }
+spec fn can_start(terms: LaneTerms) -> Bool {
+  every i in 0..lanes { terms.fits(i) and terms.scale[i].abs() <= 16_000_000 }
 }
 
 simd fn add_lanes(
   edit sums: [RunningParts],
   steps: [Step],
-  start: Rows,
+  starts: LaneTerms,
   heights: [Height; lanes],
   even: Factors,
   odd: Factors,
 ) {
   require sums.size == steps.size <= max_degree
-  proved require can_start(start)
+  proved require can_start(starts)
 
-  // Only the terms of the rows are used, and not their sums.
-  var rows = start
+  var terms = starts
   has_two_exponents = even.re_exponent != even.im_exponent or odd.re_exponent != odd.im_exponent
   for k, step in steps {
-    invariant every i in 0..lanes { rows.fits(i) and rows.scale[i].abs() <= 16_000_000 + 3 * k }
+    invariant every i in 0..lanes { terms.fits(i) and terms.scale[i].abs() <= 16_000_000 + 3 * k }
 
     // The next step waits on this one, so it goes first and the sums fill the gaps.
-    (terms, scales) = (rows.current, rows.scale)
-    rows.advance(step, heights)
-    sums[k].even.add(even, terms, scales, has_two_exponents)
-    sums[k].odd.add(odd, terms, scales, has_two_exponents)
+    (current, scales) = (terms.current, terms.scale)
+    terms.advance(step, heights)
+    sums[k].even.add(even, current, scales, has_two_exponents)
+    sums[k].odd.add(odd, current, scales, has_two_exponents)
   }
 }
 
