@@ -9,7 +9,7 @@ import ./evaluation
 import ./fourier { RingPlan }
 import ./latitude { Parallel }
 import ./map_rows { Row, check_map, in_fixed_order, is_fault, is_map, rows_of }
-import ./projection { LiftBits, Waves }
+import ./projection { CoefficientLift, Waves }
 import ./refusal { Degree, Refusal, check_harmonic }
 import ./rings { Ring, within_one_turn }
 import ./wide { Wide, WideReal }
@@ -27,10 +27,10 @@ const ring_bits = 960
 
 // A lane drops a term below 2^-960, rather than work with floats that have too few digits. With
 // this lift, no number of those could add up to the smallest float.
-const high_lift_bits = 176
+const high_lift = CoefficientLift { bits: 176 }
 
 // That lift overflows from about 1e250. With this one, only a sum that's beyond the floats does.
-const low_lift_bits = -64
+const low_lift = CoefficientLift { bits: -64 }
 
 // The harmonics that are asked for.
 internal data Harmonics { degree: Degree, lowest_order: Degree, highest_order: Degree }
@@ -146,17 +146,17 @@ fn columns_for(rows: [Row], wanted: Harmonics) -> List<List<Complex>> {
   claim never panics
   claim wanted.fill(result)
 
-  var columns = lifted_columns(rows, wanted, high_lift_bits)
+  var columns = lifted_columns(rows, wanted, high_lift)
   if columns.all(column => column.all(sum => sum.is_finite())) {
     for edit column in columns {
-      for edit sum in column { sum = sum.ldexp(-high_lift_bits) }
+      for edit sum in column { sum = sum.ldexp(-high_lift.bits) }
     }
 
     return columns
   }
 
   // A map this large is summed again. Its small coefficients still come from the first sums.
-  lower = lifted_columns(rows, wanted, low_lift_bits)
+  lower = lifted_columns(rows, wanted, low_lift)
   for order, edit column in columns {
     for at, edit sum in column {
       low = lower[order][at]
@@ -169,11 +169,11 @@ fn columns_for(rows: [Row], wanted: Harmonics) -> List<List<Complex>> {
 
 // Takes a sum with each lift. An overflow never goes away, so one that's finite is right.
 fn unlifted(high: F64, low: F64) -> F64 {
-  if high.is_finite() { high.ldexp(-high_lift_bits) } else { low.ldexp(-low_lift_bits) }
+  if high.is_finite() { high.ldexp(-high_lift.bits) } else { low.ldexp(-low_lift.bits) }
 }
 
-// Returns the columns, 2^lift_bits times too large.
-fn lifted_columns(rows: [Row], wanted: Harmonics, lift_bits: LiftBits) -> List<List<Complex>> {
+// Returns the columns, 2^lift.bits times too large.
+fn lifted_columns(rows: [Row], wanted: Harmonics, lift: CoefficientLift) -> List<List<Complex>> {
   proved require every row in rows { row.ring.points > 0 }
 
   claim never panics
@@ -188,7 +188,7 @@ fn lifted_columns(rows: [Row], wanted: Harmonics, lift_bits: LiftBits) -> List<L
     invariant wanted.fill(columns)
 
     proof pattern_is_a_triangle(columns, wanted, 0)
-    add_batch(edit columns, batch, wanted, lift_bits)
+    add_batch(edit columns, batch, wanted, lift)
   }
 
   columns
@@ -220,7 +220,7 @@ fn add_batch(
   edit columns: [List<Complex>],
   batch: [[Row]],
   wanted: Harmonics,
-  lift_bits: LiftBits,
+  lift: CoefficientLift,
 ) {
   spec held_bytes = 48 * wanted.order_count() * batch.size
   spec pattern_bytes = 16 * (old columns).sum(column => column.size)
@@ -249,7 +249,7 @@ fn add_batch(
       waves.push(jobs[i / parallels_per_job][i % parallels_per_job][at])
     }
 
-    projection.add_order(edit column, wanted.lowest_order + at, parallels, waves, lift_bits)
+    projection.add_order(edit column, wanted.lowest_order + at, parallels, waves, lift)
   })
 }
 

@@ -6,7 +6,7 @@ import ./complex { Complex }
 import ./fourier { fold_in, folded_waves, zeros_change_nothing }
 import ./latitude { Parallel }
 import ./model
-import ./order_sums { Parts }
+import ./order_sums { ByParity }
 import ./refusal { Degree }
 import ./rings { Ring, within_one_turn }
 
@@ -14,7 +14,7 @@ import ./rings { Ring, within_one_turn }
 internal type BatchSums {
   orders: [Degree],
   // The sum of orders[i] on a parallel is at by_order[i][slot].
-  internal readonly by_order: List<List<Parts>>,
+  internal readonly by_order: List<List<ByParity>>,
   // Only claims can read this. They compare the sums with those of the model.
   internal readonly pattern: ProofOnly<Coefficients>,
 }
@@ -39,7 +39,7 @@ internal fn BatchSums.new(
   BatchSums { orders, by_order, pattern: proof_only(pattern) }
 }
 
-proof fn sums_are_counted(sums: [List<Parts>], parallels: Size) {
+proof fn sums_are_counted(sums: [List<ByParity>], parallels: Size) {
   require every row in sums { row.size == parallels }
 
   claim sums.sum(row => row.size) == sums.size * parallels
@@ -60,7 +60,7 @@ internal spec fn BatchSums.are_right_for(self, placed: Placed) -> Bool {
     }
 }
 
-// Returns the waves at the ring's first point, times `lift`, and folded to fit its points.
+// Returns the waves at the ring's first point, times `ring_lift`, and folded to fit its points.
 internal fn BatchSums.folded_waves_at(self, placed: Placed) -> List<Complex> {
   spec waves = model.waves(@pattern, placed.ring)
 
@@ -74,7 +74,7 @@ internal fn BatchSums.folded_waves_at(self, placed: Placed) -> List<Complex> {
   for i, order in @orders {
     invariant identical(folded, folded_waves(order_after_last(@orders[..i]), waves, ring.points))
 
-    Parts { even, odd } = @by_order[i][placed.slot]
+    ByParity { even, odd } = @by_order[i][placed.slot]
     sum = if ring.latitude.is_south { even - odd } else { even + odd }
 
     // A positive order stands for the negative one too.

@@ -11,7 +11,7 @@ import ./coefficients { Coefficients, are_used_orders }
 import ./fourier { RingPlan }
 import ./latitude { Parallel }
 import ./model
-import ./order_sums { lift }
+import ./order_sums { ring_lift }
 import ./refusal { Degree, Refusal }
 import ./rings { Ring }
 
@@ -165,7 +165,7 @@ fn evaluate_job(sums: BatchSums, job: [Placed]) -> List<List<F64>> {
     invariant every i in 0..at { is_ring_of(values[i], sums.pattern, job[i].ring) }
 
     if plan.points != placed.ring.points { plan = RingPlan.new(placed.ring.points) }
-    ring_values = plan.values(sums.folded_waves_at(placed)).map(value => value / lift)
+    ring_values = plan.values(sums.folded_waves_at(placed)).map(value => value / ring_lift)
     prove is_ring_of(ring_values, sums.pattern, placed.ring) by {
       unfold model.ring_values(sums.pattern, placed.ring)
       unfold plan.modeled(model.waves(sums.pattern, placed.ring))

@@ -7,7 +7,7 @@ import ./coefficients { Coefficients }
 import ./complex { Complex, agree, multiples_agree, products_agree, sums_agree, sums_keep }
 import ./fourier { RingPlan }
 import ./latitude { Height, Parallel }
-import ./order_sums { Parts, ScaledParts, lift }
+import ./order_sums { ByParity, ScaledSums, ring_lift }
 import ./recurrence { Mantissa, Step, starting_term, steps_up_to }
 import ./refusal { Degree, max_degree }
 import ./rings { Ring, within_one_turn }
@@ -90,42 +90,45 @@ internal spec fn northern_value(degree: Degree, order: Degree, parallel: Paralle
   )
 }
 
-// Returns the sum of one order's coefficients times their harmonics, on one parallel, times `lift`.
-internal spec fn order_sum(order: Degree, column: [Complex], parallel: Parallel) -> Parts {
+// Returns the sum of one order's coefficients times their harmonics, on one parallel, times
+// `ring_lift`.
+internal spec fn order_sum(order: Degree, column: [Complex], parallel: Parallel) -> ByParity {
   opaque
 
   require 0 < column.size <= max_degree + 1 - order
 
   start = starting_term(order, parallel)
   steps = steps_up_to(order + column.size - 1, order)
-  parts = sums_after(steps.size, steps, term_weights(steps, column), start, parallel.height)
+  sums = sums_after(steps.size, steps, term_weights(steps, column), start, parallel.height)
   scale = terms_after(steps.size, steps, start, parallel.height).scale
-  ScaledParts { parts, scale }.unscaled(parallel.sine)
+  ScaledSums { sums, scale }.unscaled(parallel.sine)
 }
 
 // Returns what each term is multiplied by. Term k is part of three harmonics, as Step describes.
-internal spec fn term_weights(steps: [Step], column: [Complex]) -> List<Parts> {
+internal spec fn term_weights(steps: [Step], column: [Complex]) -> List<ByParity> {
   claim result.size == steps.size
 
-  range_list(0, steps.size).map(k => Parts {
+  range_list(0, steps.size).map(k => ByParity {
     even: lifted(column, 2 * k) * steps[k].below + lifted(column, 2 * k + 2) * steps[k].above,
     odd: lifted(column, 2 * k + 1) * steps[k].gain,
   })
 }
 
-spec fn lifted(column: [Complex], at: Int) -> Complex { (column.get(at) else Complex {}) * lift }
+spec fn lifted(column: [Complex], at: Int) -> Complex {
+  (column.get(at) else Complex {}) * ring_lift
+}
 
 // Returns the first `count` terms times their weights, added up in the units of the latest terms.
 internal spec fn sums_after(
   count: Int,
   steps: [Step],
-  weights: [Parts],
+  weights: [ByParity],
   start: Scaled,
   height: Height,
-) -> Parts {
+) -> ByParity {
   require 0 <= count <= steps.size, weights.size == steps.size
 
-  if count == 0 { return Parts { even: Complex {}, odd: Complex {} } }
+  if count == 0 { return ByParity { even: Complex {}, odd: Complex {} } }
 
   earlier = terms_after(count - 1, steps, start, height)
   sums = sums_after(count - 1, steps, weights, start, height)
@@ -133,10 +136,10 @@ internal spec fn sums_after(
   shrunk(plus_term(sums, earlier.current, weights[count - 1]), moves)
 }
 
-internal spec fn plus_term(sums: Parts, term: Mantissa, weight: Parts) -> Parts {
-  Parts {
-    even: plus_product(sums.even, F64(term) / lift, weight.even),
-    odd: plus_product(sums.odd, F64(term) / lift, weight.odd),
+internal spec fn plus_term(sums: ByParity, term: Mantissa, weight: ByParity) -> ByParity {
+  ByParity {
+    even: plus_product(sums.even, F64(term) / ring_lift, weight.even),
+    odd: plus_product(sums.odd, F64(term) / ring_lift, weight.odd),
   }
 }
 
@@ -145,11 +148,11 @@ spec fn plus_product(sum: Complex, term: F64, weight: Complex) -> Complex {
 }
 
 // Returns the sums after some steps of the scale counter.
-internal spec fn shrunk(sums: Parts, moves: Int) -> Parts {
+internal spec fn shrunk(sums: ByParity, moves: Int) -> ByParity {
   if moves <= 0 { return sums }
 
-  Parts { even, odd } = shrunk(sums, moves - 1)
-  Parts { even: even / 256.0, odd: odd / 256.0 }
+  ByParity { even, odd } = shrunk(sums, moves - 1)
+  ByParity { even: even / 256.0, odd: odd / 256.0 }
 }
 
 // Returns a pattern's values around one ring.
@@ -157,7 +160,7 @@ internal spec fn ring_values(pattern: Coefficients, ring: Ring) -> List<F64> {
   opaque
 
   plan = plan_for(ring.points) else return []
-  plan.modeled(waves(pattern, ring)).map(value => value / lift)
+  plan.modeled(waves(pattern, ring)).map(value => value / ring_lift)
 }
 
 // A ring with no points has no plan. To a proof, nor does one that's too large for memory.
@@ -185,8 +188,8 @@ internal spec fn wave(pattern: Coefficients, order: Int, ring: Ring) -> Complex 
   if longitude == 0.0 { sum * 2.0 } else { sum * 2.0 * Complex.at_angle(F64(order) * longitude) }
 }
 
-spec fn in_hemisphere(parts: Parts, is_south: Bool) -> Complex {
-  if is_south { parts.even - parts.odd } else { parts.even + parts.odd }
+spec fn in_hemisphere(sums: ByParity, is_south: Bool) -> Complex {
+  if is_south { sums.even - sums.odd } else { sums.even + sums.odd }
 }
 
 // True if `evaluate` has no reason to refuse this ring.

@@ -14,19 +14,20 @@ const scale_factor = F64(1 << scale_bits)
 // A float below 2e-308 has too few digits to work with. So from the weights on, a ring is worked
 // out this many times too large, and dividing it is the last step. That covers the 17 bits that
 // cancel at the equator, and all that the roundings in a Fourier transform add up to.
-const lift_bits = 32
-internal const lift = F64(1 << lift_bits)
+const ring_lift_bits = 32
+internal const ring_lift = F64(1 << ring_lift_bits)
 
-// The part of a sum that's the same in both hemispheres, and the part that changes sign.
-internal data Parts { even: Complex, odd: Complex }
+// A sum over the even harmonics, which are the same in both hemispheres, and one over the odd
+// harmonics, which change sign.
+internal data ByParity { even: Complex, odd: Complex }
 
-// Parts that are still in the units of the recurrence, so each is to be multiplied by 256^scale.
+// Sums that are still in the units of the recurrence, so each is to be multiplied by 256^scale.
 // They aren't lifted, since a mantissa is large enough to do that for them.
-internal data ScaledParts { parts: Parts, scale: Int }
+internal data ScaledSums { sums: ByParity, scale: Int }
 
 // Returns the sum of coefficient times harmonic on each parallel, in the north and at longitude
-// zero, times `lift`. `column` has the coefficients from degree `order` up.
-internal fn sum_order(order: Degree, column: [Complex], parallels: [Parallel]) -> List<Parts> {
+// zero, times `ring_lift`. `column` has the coefficients from degree `order` up.
+internal fn sum_order(order: Degree, column: [Complex], parallels: [Parallel]) -> List<ByParity> {
   require 0 < column.size <= max_degree + 1 - order
 
   claim result.size == parallels.size
@@ -36,7 +37,7 @@ internal fn sum_order(order: Degree, column: [Complex], parallels: [Parallel]) -
 
   steps = recurrence.steps_up_to(order + column.size - 1, order)
   weights = weights_for(steps, column)
-  var sums = List<Parts>()
+  var sums = List<ByParity>()
   sums.reserve_exact(parallels.size)  // Spare room would count against the memory limit.
   for first in 0..parallels.size by lanes {
     invariant sums.size == min(first, parallels.size)
@@ -60,9 +61,9 @@ internal fn sum_order(order: Degree, column: [Complex], parallels: [Parallel]) -
   sums
 }
 
-// Returns what each term of the recurrence is to be multiplied by, times `lift`. That's the same on
-// any parallel.
-fn weights_for(steps: [Step], column: [Complex]) -> List<Parts> {
+// Returns what each term of the recurrence is to be multiplied by, times `ring_lift`. That's the
+// same on any parallel.
+fn weights_for(steps: [Step], column: [Complex]) -> List<ByParity> {
   require steps.size == (column.size + 1) / 2
 
   claim result.size == steps.size and identical(result, model.term_weights(steps, column))
@@ -72,9 +73,9 @@ fn weights_for(steps: [Step], column: [Complex]) -> List<Parts> {
     odd = column.get(2 * k + 1) else Complex {}
     next_even = column.get(2 * k + 2) else Complex {}
     step = steps[k]
-    Parts {
-      even: column[2 * k] * lift * step.below + next_even * lift * step.above,
-      odd: odd * lift * step.gain,
+    ByParity {
+      even: column[2 * k] * ring_lift * step.below + next_even * ring_lift * step.above,
+      odd: odd * ring_lift * step.gain,
     }
   })
 }
@@ -82,10 +83,10 @@ fn weights_for(steps: [Step], column: [Complex]) -> List<Parts> {
 // The sums are kept in the terms' units and rescaled with them, so a tiny term counts in full.
 simd fn sum_lanes(
   steps: [Step],
-  weights: [Parts],
+  weights: [ByParity],
   starts: [Scaled; lanes],
   heights: [Height; lanes],
-) -> [ScaledParts; lanes] {
+) -> [ScaledSums; lanes] {
   require weights.size == steps.size
   proved require every start in starts { start.scale.abs() <= 16_000_000 }
 
@@ -94,7 +95,7 @@ simd fn sum_lanes(
   // Each lane follows the recurrence that `harmonic` does, whatever is in the others.
   claim every i in 0..lanes {
     result[i].scale == terms_after(steps.size, steps, starts[i], heights[i]).scale
-      and identical(result[i].parts, sums_after(steps.size, steps, weights, starts[i], heights[i]))
+      and identical(result[i].sums, sums_after(steps.size, steps, weights, starts[i], heights[i]))
   }
 
   var terms = LaneTerms {}, sums = LaneSums {}, height: [Height; lanes] = [0; lanes]
@@ -118,9 +119,10 @@ simd fn sum_lanes(
     terms.advance_with(edit sums, step, height)
   }
 
-  var totals = [ScaledParts { parts: Parts { even: Complex {}, odd: Complex {} }, scale: 0 }; lanes]
+  var totals =
+    [ScaledSums { sums: ByParity { even: Complex {}, odd: Complex {} }, scale: 0 }; lanes]
   for lane in 0..lanes {
-    totals[lane] = ScaledParts { parts: sums.in_lane(lane), scale: terms.scale[lane] }
+    totals[lane] = ScaledSums { sums: sums.in_lane(lane), scale: terms.scale[lane] }
   }
 
   totals
@@ -134,8 +136,8 @@ data LaneSums {
   odd_im: [F64; lanes] = [0.0; lanes],
 }
 
-inline fn LaneSums.in_lane(self, lane: Lane) -> Parts {
-  Parts {
+inline fn LaneSums.in_lane(self, lane: Lane) -> ByParity {
+  ByParity {
     even: Complex { re: @even_re[lane], im: @even_im[lane] },
     odd: Complex { re: @odd_re[lane], im: @odd_im[lane] },
   }
@@ -143,7 +145,7 @@ inline fn LaneSums.in_lane(self, lane: Lane) -> Parts {
 
 // Adds each lane's current term, times the weight, to its sums. The weight's lift comes off the
 // term, so that it doesn't make the sums overflow any sooner.
-inline fn LaneSums.add(edit self, terms: LaneTerms, weight: Parts) {
+inline fn LaneSums.add(edit self, terms: LaneTerms, weight: ByParity) {
   proved require every i in 0..lanes { terms.fits(i) }
 
   claim every i in 0..lanes {
@@ -151,7 +153,7 @@ inline fn LaneSums.add(edit self, terms: LaneTerms, weight: Parts) {
   }
 
   for lane in 0..lanes {
-    term = F64(terms.current[lane]) / lift
+    term = F64(terms.current[lane]) / ring_lift
     @even_re[lane] = term.mul_add(weight.even.re, @even_re[lane])
     @even_im[lane] = term.mul_add(weight.even.im, @even_im[lane])
     @odd_re[lane] = term.mul_add(weight.odd.re, @odd_re[lane])
@@ -174,10 +176,10 @@ pub LaneSums is Follower {
 
 // Applies the scale, the lift, and the factor of the latitude's sine that odd harmonics lack in the
 // recurrence.
-internal fn ScaledParts.unscaled(self, sine: Scaled) -> Parts {
-  odd = @parts.odd * (F64(sine.mantissa) / F64(band_top))
-  Parts {
-    even: @parts.even.ldexp(@scale * scale_bits + lift_bits),
-    odd: odd.ldexp((@scale + sine.scale) * scale_bits + scaled.band_bits + lift_bits),
+internal fn ScaledSums.unscaled(self, sine: Scaled) -> ByParity {
+  odd = @sums.odd * (F64(sine.mantissa) / F64(band_top))
+  ByParity {
+    even: @sums.even.ldexp(@scale * scale_bits + ring_lift_bits),
+    odd: odd.ldexp((@scale + sine.scale) * scale_bits + scaled.band_bits + ring_lift_bits),
   }
 }

@@ -10,17 +10,17 @@ fn random_column(edit rng: random.Rng, size: Size) -> List<Complex> {
 }
 
 // What one lane of sum_lanes should give, by the recurrence that `harmonic` uses.
-fn sum_one_lane(steps: [Step], weights: [Parts], start: Scaled, height: Int) -> ScaledParts {
+fn sum_one_lane(steps: [Step], weights: [ByParity], start: Scaled, height: Int) -> ScaledSums {
   var terms = Terms.starting_at(start), even = Complex {}, odd = Complex {}
   for k, step in steps {
-    even = plus_product(even, F64(terms.current) / lift, weights[k].even)
-    odd = plus_product(odd, F64(terms.current) / lift, weights[k].odd)
+    even = plus_product(even, F64(terms.current) / ring_lift, weights[k].even)
+    odd = plus_product(odd, F64(terms.current) / ring_lift, weights[k].odd)
     scale = terms.scale
     terms.advance(step, height)
     for _ in scale..terms.scale { (even, odd) = (even / 256.0, odd / 256.0) }
   }
 
-  ScaledParts { parts: Parts { even, odd }, scale: terms.scale }
+  ScaledSums { sums: ByParity { even, odd }, scale: terms.scale }
 }
 
 fn plus_product(sum: Complex, term: F64, weight: Complex) -> Complex {
@@ -61,13 +61,13 @@ test "an order's sums match the plain version" {
   sums = sum_order(order, column, angles.map(angle => Latitude.from_degrees(angle).parallel))
   expect sums.size == 19
   for i, angle in angles {
-    var parts = [Complex {}; 2], magnitude = 0.0
+    var expected = [Complex {}; 2], magnitude = 0.0
     for j, value in plain.harmonics_up_to(order + size - 1, order, angle) {
-      parts[j % 2] += column[j] * value
+      expected[j % 2] += column[j] * value
       magnitude += value.abs()
     }
 
-    for error in [sums[i].even / lift - parts[0], sums[i].odd / lift - parts[1]] {
+    for error in [sums[i].even / ring_lift - expected[0], sums[i].odd / ring_lift - expected[1]] {
       expect error.re.hypot(error.im) <= 1e-14 * F64(size) * magnitude + 1e-320
     }
   }

@@ -4,7 +4,7 @@
 import ./complex { Complex }
 import ./lane_terms { LaneTerms, lanes }
 import ./latitude { Height, Parallel, Ratio }
-import ./order_sums { Parts }
+import ./order_sums { ByParity }
 import ./recurrence { Step }
 import ./refusal { Degree, max_degree }
 import ./scaled { Scaled, band_bits, band_top, scale_bits }
@@ -14,8 +14,8 @@ import ./wide { Wide, WideReal }
 // hemisphere.
 internal data Waves { north: Wide = wide.zero, south: Wide = wide.zero }
 
-// Coefficients are worked out 2^lift_bits times too large.
-internal type LiftBits = Int where it.abs() <= 1_000
+// Coefficients are worked out 2^bits times too large.
+internal data CoefficientLift { bits: Int where it.abs() <= 1_000 }
 
 // Adds wave times harmonic to each coefficient in `column`, which runs from degree `order` up. The
 // sum for a degree has the same bits however long the column is.
@@ -24,14 +24,14 @@ internal fn add_order(
   order: Degree,
   parallels: [Parallel],
   waves: [Waves],
-  lift_bits: LiftBits,
+  lift: CoefficientLift,
 ) {
   require 0 < column.size <= max_degree + 1 - order, waves.size == parallels.size
 
   claim never panics
 
   steps = recurrence.steps_up_to(order + column.size - 1, order)
-  var running = List.filled(steps.size, RunningParts {})
+  var running = List.filled(steps.size, RunningByParity {})
   for first in 0..parallels.size by lanes {
     // Spare lanes stay at zero. So does a pole's above order 0, however large its waves are.
     var starts = LaneTerms {}, heights: [Height; lanes] = [0; lanes]
@@ -44,17 +44,17 @@ internal fn add_order(
 
       // Mirrored rings meet here, so what's equal or opposite on them cancels exactly.
       Waves { north, south } = waves[first + lane]
-      even.set(lane, north.plus(south), one, lift_bits)
+      even.set(lane, north.plus(south), one, lift)
 
       // Odd harmonics lack a factor of the latitude's sine in the recurrence.
-      odd.set(lane, north.plus(south.negated()), parallel.sine, lift_bits)
+      odd.set(lane, north.plus(south.negated()), parallel.sine, lift)
     }
 
     add_lanes(edit running, steps, starts, heights, even, odd)
   }
 
   // Term k is part of three harmonics, as Step describes.
-  sums = running.map(parts => Parts { even: parts.even.total(), odd: parts.odd.total() })
+  sums = running.map(term => ByParity { even: term.even.total(), odd: term.odd.total() })
   for at, edit coefficient in column {
     k = at / 2
     coefficient += if at % 2 == 1 {
@@ -77,15 +77,15 @@ data Factors {
 
 const one: Ratio = Scaled.from_float(1.0)
 
-// Sets a lane's factor to wave * ratio * 2^lift_bits.
-fn Factors.set(edit self, lane: Int, wave: Wide, ratio: Ratio, lift_bits: LiftBits) {
+// Sets a lane's factor to wave * ratio * 2^lift.bits.
+fn Factors.set(edit self, lane: Int, wave: Wide, ratio: Ratio, lift: CoefficientLift) {
   require 0 <= lane < lanes
 
   // A factor of zero has to stay zero, so its exponent mustn't make the term infinite.
   if ratio.is_zero() { return }
   fraction = wave.fraction * (F64(ratio.mantissa) / F64(band_top))
   (@re[lane], @im[lane]) = (fraction.re, fraction.im)
-  bits = ratio.scale * scale_bits + band_bits + lift_bits
+  bits = ratio.scale * scale_bits + band_bits + lift.bits
   (@re_exponent[lane], @im_exponent[lane]) =
     (exponent_for(wave.re(), bits), exponent_for(wave.im(), bits))
 }
@@ -103,14 +103,14 @@ fn exponent_for(part: WideReal, bits: Int) -> Int {
 const half = lanes / 2
 
 data Running { re: [F64; half] = [0.0; half], im: [F64; half] = [0.0; half] }
-data RunningParts { even: Running = Running {}, odd: Running = Running {} }
+data RunningByParity { even: Running = Running {}, odd: Running = Running {} }
 
 spec fn can_start(terms: LaneTerms) -> Bool {
   every i in 0..lanes { terms.fits(i) and terms.scale[i].abs() <= 16_000_000 }
 }
 
 simd fn add_lanes(
-  edit sums: [RunningParts],
+  edit sums: [RunningByParity],
   steps: [Step],
   starts: LaneTerms,
   heights: [Height; lanes],

@@ -19,7 +19,7 @@ test "an order's coefficients match the plain version" {
     }
   }
 
-  add_order(edit column, order, parallels, waves, 100)
+  add_order(edit column, order, parallels, waves, CoefficientLift { bits: 100 })
   for at, coefficient in column {
     error = coefficient - expected[at]
     expect error.re.hypot(error.im) <= 1e-14 * F64(order + size)
