@@ -5,14 +5,15 @@
 import parallel as threads
 import ./coefficients { Coefficients }
 import ./complex { Complex }
-import ./evaluation
 import ./fourier { RingPlan }
+import ./harmonic_range { HarmonicRange }
 import ./latitude { Parallel }
 import ./map_rows { Row, check_map, in_fixed_order, is_fault, is_map, rows_of }
 import ./projection { CoefficientLift, Waves }
-import ./refusal { Degree, Refusal, check_harmonic }
+import ./refinement
+import ./refusal { Degree, Refusal }
 import ./rings { Ring, within_one_turn }
-import ./wide { Wide, WideReal }
+import ./wide { Wide }
 
 // A batch shares each order's steps. Its size shows in the bits, so it can't follow the memory
 // that's free, as a batch of `evaluate` does. This many fit the limit with any number of orders.
@@ -32,39 +33,18 @@ const high_lift = CoefficientLift { bits: 176 }
 // That lift overflows from about 1e250. With this one, only a sum that's beyond the floats does.
 const low_lift = CoefficientLift { bits: -64 }
 
-// The harmonics that are asked for.
-internal data Harmonics { degree: Degree, lowest_order: Degree, highest_order: Degree }
-  where lowest_order <= highest_order <= degree
-
-internal fn Harmonics.new(degree: Int, lowest_order: Int, highest_order: Int) -> Harmonics
-    fails Refusal {
-  check_harmonic(degree, lowest_order)
-  check_harmonic(degree, highest_order)
-  if lowest_order > highest_order { fail :orders_reversed(lowest_order, highest_order) }
-  Harmonics { degree, lowest_order, highest_order }
-}
-
-fn Harmonics.order_count(self) -> Size { @highest_order - @lowest_order + 1 }
-
-// True if the columns have a place for each of the harmonics, and for no other.
-internal spec fn Harmonics.fill(self, columns: [List<Complex>]) -> Bool {
-  columns.size == @highest_order + 1 and every order, column in columns {
-    column.size == if order < @lowest_order { 0 } else { @degree - order + 1 }
-  }
-}
-
 internal fn analyse(
   rings: [Ring],
   weights: [F64],
   values: [List<F64>],
-  wanted: Harmonics,
+  wanted: HarmonicRange,
   refinements: Int,
 ) -> Coefficients fails Refusal {
   claim terminates
   claim never panics
   claim (refinements >= 0 and is_map(rings, weights, values))
     == (succeeds or fails :overflow or fails :refinements_diverge)
-  claim if succeeds { wanted.fill(result.by_order) and result.is_finite() }
+  claim if succeeds { wanted.is_filled_by(result.by_order) and result.is_finite() }
   claim if fails reason {
     if refinements < 0 {
       reason is :negative_refinements(count) and count == refinements
@@ -79,72 +59,18 @@ internal fn analyse(
   check_map(rings, weights, values)
 
   // Nothing after this sees the order that the rings came in.
-  refined(in_fixed_order(rows_of(rings, weights, values)), wanted, refinements)
-}
-
-fn refined(rows: [Row], wanted: Harmonics, refinements: Int) -> Coefficients fails Refusal {
-  proved require every row in rows { row.ring.points > 0 }
-
-  claim never panics
-  claim succeeds or fails :overflow or (fails :refinements_diverge and refinements > 0)
-  claim if succeeds { wanted.fill(result.by_order) and result.is_finite() }
-
-  var pattern = Coefficients.from_columns(columns_for(rows, wanted))
-  if refinements == 0 { return pattern }
-
-  // Twice the size is four times its square.
-  squared = squared_size(rows)
-  limit = WideReal { ..squared, fraction: 4.0 * squared.fraction }
-  for _ in 0..refinements {
-    left = remainder(rows, pattern)
-    var left_rows = List<Row>()
-    for i, row in rows { left_rows.push(Row { ..row, values: left[i] }) }
-    if squared_size(left_rows).is_above(limit) { fail :refinements_diverge }
-    pattern = pattern.plus(columns_for(in_fixed_order(left_rows), wanted))
-  }
-
-  pattern
-}
-
-// Returns the sum of |weight| * value^2 over the points, which may be far outside the floats. It's
-// added up in the order of the rows, on any number of cores.
-fn squared_size(rows: [Row]) -> WideReal {
-  shares = threads.map(rows, row => {
-    value_bits = row.value_bits()
-    var squares = 0.0
-    for value in row.values { squares += value.ldexp(-value_bits).powi(2) }
-    (weight, weight_bits) = row.weight.abs().frexp()
-    WideReal.new(weight * squares, weight_bits + 2 * value_bits)
-  })
-
-  var sum = WideReal {}
-  for share in shares { sum = sum.plus(share) }
-  sum
-}
-
-// Returns what's left of each row once a pattern is taken from it.
-fn remainder(rows: [Row], pattern: Coefficients) -> List<List<F64>> fails Refusal {
-  claim succeeds or fails :overflow
-  claim if succeeds {
-    result.size == rows.size and every i, row in rows { result[i].size == row.values.size }
-  }
-
-  var left = evaluation.evaluate(pattern, rows.map(row => row.ring))
-  for i, edit values in left {
-    for j, edit value in values { value = rows[i].values[j] - value }
-  }
-
-  if not left.all(values => values.all(value => value.is_finite())) { fail :overflow }
-  left
+  rows = in_fixed_order(rows_of(rings, weights, values))
+  pattern = Coefficients.from_columns(columns_for(rows, wanted))
+  if refinements == 0 { pattern } else { refinement.refined(pattern, rows, wanted, refinements) }
 }
 
 // Returns a column of coefficients for each order up to the highest. Those below the lowest are
 // empty.
-fn columns_for(rows: [Row], wanted: Harmonics) -> List<List<Complex>> {
+internal fn columns_for(rows: [Row], wanted: HarmonicRange) -> List<List<Complex>> {
   proved require every row in rows { row.ring.points > 0 }
 
   claim never panics
-  claim wanted.fill(result)
+  claim wanted.is_filled_by(result)
 
   var columns = lifted_columns(rows, wanted, high_lift)
   if columns.all(column => column.all(sum => sum.is_finite())) {
@@ -173,11 +99,15 @@ fn unlifted(high: F64, low: F64) -> F64 {
 }
 
 // Returns the columns, 2^lift.bits times too large.
-fn lifted_columns(rows: [Row], wanted: Harmonics, lift: CoefficientLift) -> List<List<Complex>> {
+fn lifted_columns(
+  rows: [Row],
+  wanted: HarmonicRange,
+  lift: CoefficientLift,
+) -> List<List<Complex>> {
   proved require every row in rows { row.ring.points > 0 }
 
   claim never panics
-  claim wanted.fill(result)
+  claim wanted.is_filled_by(result)
 
   var columns = List.filled_by(wanted.highest_order + 1, order => {
     List.filled(if order < wanted.lowest_order { 0 } else { wanted.degree - order + 1 }, Complex {})
@@ -185,7 +115,7 @@ fn lifted_columns(rows: [Row], wanted: Harmonics, lift: CoefficientLift) -> List
 
   by_parallel = rows.chunks_by(row => row.ring.latitude.parallel)
   for batch in by_parallel.chunks(parallels_per_batch) {
-    invariant wanted.fill(columns)
+    invariant wanted.is_filled_by(columns)
 
     proof pattern_is_a_triangle(columns, wanted, 0)
     add_batch(edit columns, batch, wanted, lift)
@@ -195,10 +125,10 @@ fn lifted_columns(rows: [Row], wanted: Harmonics, lift: CoefficientLift) -> List
 }
 
 // So the more orders there are, the more memory their waves may take.
-proof fn pattern_is_a_triangle(columns: [List<Complex>], wanted: Harmonics, first: Int) {
+proof fn pattern_is_a_triangle(columns: [List<Complex>], wanted: HarmonicRange, first: Int) {
   spec count = columns.size - max(first, wanted.lowest_order)
 
-  require wanted.fill(columns), 0 <= first <= columns.size
+  require wanted.is_filled_by(columns), 0 <= first <= columns.size
 
   claim 2 * columns[first..].sum(column => column.size) >= count * (count + 1)
 
@@ -219,7 +149,7 @@ spec fn has_points(by_parallel: [[Row]]) -> Bool {
 fn add_batch(
   edit columns: [List<Complex>],
   batch: [[Row]],
-  wanted: Harmonics,
+  wanted: HarmonicRange,
   lift: CoefficientLift,
 ) {
   spec held_bytes = 48 * wanted.order_count() * batch.size
@@ -227,10 +157,10 @@ fn add_batch(
 
   // The last third is for the allocator, as it is in budget.stet.
   proved require held_bytes <= max(300_000_000, pattern_bytes) / 3 * 2
-  proved require wanted.fill(columns), has_points(batch)
+  proved require wanted.is_filled_by(columns), has_points(batch)
 
   claim never panics
-  claim wanted.fill(columns)
+  claim wanted.is_filled_by(columns)
 
   var parallels = List<Parallel>()
   for same_parallel in batch { parallels.push(same_parallel[0].ring.latitude.parallel) }
@@ -254,7 +184,7 @@ fn add_batch(
 }
 
 // Returns each parallel's waves, from the lowest order up.
-fn waves_of_job(job: [[Row]], wanted: Harmonics) -> List<List<Waves>> {
+fn waves_of_job(job: [[Row]], wanted: HarmonicRange) -> List<List<Waves>> {
   proved require job.size > 0, has_points(job)
 
   claim never panics

@@ -2,11 +2,12 @@
 
 pub module
 
-import ./analysis { Harmonics }
+import ./analysis
 import ./coefficients
 import ./complex
 import ./evaluation
 import ./grid
+import ./harmonic_range { HarmonicRange }
 import ./latitude
 import ./map_rows
 import ./model
@@ -126,6 +127,6 @@ pub fn analyse(
     }
   }
 
-  wanted = Harmonics.new(degree, lowest_order, highest_order else degree)
+  wanted = HarmonicRange.new(degree, lowest_order, highest_order else degree)
   analysis.analyse(around, weights, values, wanted, refinements)
 }

@@ -26,6 +26,11 @@ internal fn WideReal.plus(self, other: WideReal) -> WideReal {
   WideReal { fraction: @in_units_of(exponent) + other.in_units_of(exponent), exponent }
 }
 
+// The factor has to be an ordinary size, since the exponent stays as it is.
+internal fn WideReal.times(self, factor: F64) -> WideReal {
+  WideReal { ..self, fraction: factor * @fraction }
+}
+
 internal fn WideReal.is_above(self, other: WideReal) -> Bool {
   @plus(WideReal { ..other, fraction: -other.fraction }).fraction > 0.0
 }
