@@ -1,6 +1,6 @@
 import math { tau }
 import random
-import ./harmonics { Grid, Latitude }
+import ./harmonics { Complex, Grid, Latitude }
 import ./plain { Point }
 
 data Sky { rings: List<Ring> = [], weights: List<F64> = [], values: List<List<F64>> = [] }

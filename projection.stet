@@ -8,11 +8,8 @@ import ./order_sums { ByParity }
 import ./recurrence { Step }
 import ./refusal { Degree, max_degree }
 import ./scaled { Scaled, band_bits, band_top, scale_bits }
+import ./waves { Waves }
 import ./wide { Wide, WideReal }
-
-// One order's sum of weight * value * e^(-i * order * longitude), over a parallel's points in each
-// hemisphere.
-internal data Waves { north: Wide = wide.zero, south: Wide = wide.zero }
 
 // Coefficients are worked out 2^bits times too large.
 internal data CoefficientLift { bits: Int where it.abs() <= 1_000 }

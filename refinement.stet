@@ -1,10 +1,10 @@
 // Improves an analysis by analysing what its pattern leaves of the map, unless that runs away.
 
 import parallel as threads
-import ./analysis { columns_for }
 import ./coefficients { Coefficients }
 import ./evaluation
 import ./harmonic_range { HarmonicRange }
+import ./lifts { columns_for }
 import ./map_rows { Row, in_fixed_order }
 import ./refusal { Refusal }
 import ./wide { WideReal }
