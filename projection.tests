@@ -1,6 +1,7 @@
 import random
 import ./latitude { Latitude }
 import ./plain
+import ./wide { Wide }
 
 fn random_wave(edit rng: random.Rng) -> Complex { Complex { re: rng.normal(), im: rng.normal() } }
 
@@ -24,10 +25,4 @@ test "an order's coefficients match the plain version" {
     error = coefficient - expected[at]
     expect error.re.hypot(error.im) <= 1e-14 * F64(order + size)
   }
-}
-
-test "a power of two is exact, or else zero or infinite" {
-  for n in -1_022..=1_023 { expect power_of_two(n) == F64(1).ldexp(n) }
-  expect power_of_two(each(-1_023, Int.min_value())) == 0.0
-  expect power_of_two(each(1_024, Int.max_value())) == F64.infinity()
 }

@@ -7,7 +7,7 @@ import ./harmonic_range { HarmonicRange }
 import ./lifts { columns_for }
 import ./map_rows { Row, in_fixed_order }
 import ./refusal { Refusal }
-import ./wide { WideReal }
+import ./wide_real { WideReal }
 
 // A refinement may begin with up to this many times the size of the map.
 const most_growth = 2.0
