@@ -2,6 +2,7 @@ import math { tau }
 import random
 import ./harmonics { Complex, Grid, Latitude }
 import ./plain { Point }
+import ./samples { only, random_degrees, random_longitude, shuffled_indexes }
 
 data Sky { rings: List<Ring> = [], weights: List<F64> = [], values: List<List<F64>> = [] }
 
@@ -31,20 +32,13 @@ fn is_near(value: Complex, re: F64, im: F64 = 0.0, tolerance: F64 = 1e-13) -> Bo
 
 fn bits_of(value: Complex) -> (u64, u64) { (value.re.bits(), value.im.bits()) }
 
-// Favors repeats, mirror images, poles, and latitudes that are too close to differ in height.
 fn random_sky(edit rng: random.Rng, count: Size) -> Sky {
-  special = [0.0, 1e-200, 1e-12, 30.0, 89.999999999999, 89.9999999999999, 90.0]
   var sky = Sky {}
   for _ in 0..count {
-    angle = if rng.chance(0.5) { special[rng.below(special.size)] } else { 90.0 * rng.float() }
     var values = List<F64>()
     for _ in 0..rng.below(1 << rng.below(5)) { values.push(rng.normal()) }
-    sky.add(
-      if rng.chance(0.5) { angle } else { -angle },
-      if rng.chance(0.5) { 1.0 } else { rng.normal() },
-      values,
-      if rng.chance(0.5) { 0.0 } else { 20.0 * rng.float() - 10.0 },
-    )
+    weight = if rng.chance(0.5) { 1.0 } else { rng.normal() }
+    sky.add(random_degrees(edit rng), weight, values, random_longitude(edit rng))
   }
 
   sky
@@ -207,6 +201,10 @@ fn Sky.picked(self, picks: [Int]) -> Sky {
   }
 }
 
+fn Sky.shuffled(self, edit rng: random.Rng) -> Sky {
+  @picked(shuffled_indexes(edit rng, @rings.size))
+}
+
 test "all 24 orders of four rings give the same bits" {
   var sky = Sky {}
   for value in [1e16, 1.0, -1e16] { sky.add(20.0, 1.0, [value]) }
@@ -234,9 +232,7 @@ test "rings that differ in just one thing give the same bits in any order" (seed
     sky.add(degrees, weight, values, longitude)
   }
 
-  var picks = List.filled_by(12, i => i)
-  rng.shuffle(edit picks)
-  expect all_bits(sky.picked(picks).analysed(3)) == all_bits(sky.analysed(3))
+  expect all_bits(sky.shuffled(edit rng).analysed(3)) == all_bits(sky.analysed(3))
 }
 
 // The larger sky has enough parallels for two batches.
@@ -245,12 +241,11 @@ test "a coefficient has the same bits in any order of rings, with any degree and
 ) {
   var rng = random.new(seed)
   sky = random_sky(edit rng, each(40, 2_000))
-  var picks = List.filled_by(sky.rings.size, i => i)
-  rng.shuffle(edit picks)
+  shuffled = sky.shuffled(edit rng)
   degree = rng.below(9)
   highest = rng.below(degree + 1)
   lowest = rng.below(highest + 1)
-  (whole, part) = (sky.analysed(9), sky.picked(picks).analysed(degree, lowest, highest))
+  (whole, part) = (sky.analysed(9), shuffled.analysed(degree, lowest, highest))
   for l in 0..=9 {
     for m in 0..=l {
       expected = if l <= degree and lowest <= m <= highest { whole.get(l, m) } else { Complex {} }
@@ -264,8 +259,7 @@ fn Sky.on(grid: Grid, pattern: Coefficients) -> Sky {
 }
 
 fn two_harmonics() -> Coefficients {
-  var pattern = Coefficients.new()
-  pattern.set(3, 1, 0.25, -1.0)
+  var pattern = only(3, 1, 0.25, -1.0)
   pattern.set(8, 0, 1.0)
   pattern
 }
@@ -534,12 +528,12 @@ test "a refinement adds the analysis of what's left, in any order of rings" (see
   var rng = random.new(seed)
   sky = random_sky(edit rng, rng.below(30)).weighted(each(1.0, 0.01))
   (lowest, highest) = (rng.below(3), 2 + rng.below(4))
-  var expected = sky.analysed(5, lowest, highest), picks = List.filled_by(sky.rings.size, i => i)
-  rng.shuffle(edit picks)
+  var expected = sky.analysed(5, lowest, highest)
+  shuffled = sky.shuffled(edit rng)
   for count in 1..=3 {
     left = sky.less(expected)
     if left.size() > 2.0 * sky.size() {
-      expect sky.picked(picks).analysed(5, lowest, highest, count) fails :refinements_diverge
+      expect shuffled.analysed(5, lowest, highest, count) fails :refinements_diverge
       return
     }
 
@@ -551,22 +545,16 @@ test "a refinement adds the analysis of what's left, in any order of rings" (see
       }
     }
 
-    refined = sky.picked(picks).analysed(5, lowest, highest, count)
+    refined = shuffled.analysed(5, lowest, highest, count)
     expect all_bits(refined) == all_bits(expected)
     expect refined.get(5, 0).im == 0.0
   }
 }
 
-fn ripple_map() -> Sky {
-  var ripple = Coefficients.new()
-  ripple.set(3, 1, 0.25, -1.0)
-  Sky.on(Grid.healpix(4), ripple)
-}
-
 // The first pattern leaves 1.94 times the map's size, and the second 4.11 times.
 test "refinements that run away are refused, at any size of map" {
   factor = each(1.0, 1e250, 1e-250)
-  sky = ripple_map().times(factor)
+  sky = Sky.on(Grid.healpix(4), only(3, 1, 0.25, -1.0)).times(factor)
   (first, second) = (sky.analysed(24).get(3, 1), sky.analysed(24, refinements: 1).get(3, 1))
   expect is_near(first / factor, 0.25098161796230532, -1.0039264718492213)
   expect is_near(second / factor, -0.22173206446499453, 0.88692825785997811)
@@ -575,7 +563,7 @@ test "refinements that run away are refused, at any size of map" {
 }
 
 test "refinements that don't diverge, or don't yet, are accepted" {
-  sky = ripple_map()
+  sky = Sky.on(Grid.healpix(4), only(3, 1, 0.25, -1.0))
   expect is_near(sky.analysed(8, refinements: 200).get(3, 1), 0.25, -1.0)
   drifting = sky.analysed(16, refinements: 3).get(3, 1)
   expect is_near(drifting, 0.24393895364800792, -0.97575581459203166)
@@ -605,9 +593,8 @@ test "refinements are refused just if one begins with more than twice the map" (
   sky.add(10.0, 0.0, [1e60])
   sky.add(-40.0, rng.normal().ldexp(-2 * bits), [rng.normal().ldexp(bits)])
 
-  var picks = List.filled_by(sky.rings.size, i => i), has_diverged = false
-  rng.shuffle(edit picks)
-  other = sky.picked(picks).times(F64(1).ldexp(rng.below(1_600) - 800))
+  other = sky.shuffled(edit rng).times(F64(1).ldexp(rng.below(1_600) - 800))
+  var has_diverged = false
   for count in 0..8 {
     if has_diverged {
       expect sky.analysed(degree, refinements: count) fails :refinements_diverge
@@ -703,8 +690,6 @@ test "rings that differ only in a tiny colatitude give the same bits in any orde
     sky.add_at(Latitude.from_colatitude_radians(1e-100 * rng.float()), 0.1, [0.7])
   }
 
-  var picks = List.filled_by(12, i => i)
-  rng.shuffle(edit picks)
-  expect all_bits(sky.picked(picks).analysed(3, refinements: 1))
+  expect all_bits(sky.shuffled(edit rng).analysed(3, refinements: 1))
     == all_bits(sky.analysed(3, refinements: 1))
 }

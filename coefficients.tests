@@ -1,3 +1,5 @@
+import ./samples { only }
+
 type Small = Int where 0 <= it <= 5
 
 test "coefficients agree with a map" (changes: List<(Small, Small, i16)>) {
@@ -42,21 +44,15 @@ test "the highest degree can be set" {
   expect coefficients.get(100_000, order) == Complex { re: 2.0 }
 }
 
-fn with_one_harmonic() -> Coefficients {
-  var coefficients = Coefficients.new()
-  coefficients.set(3, 1, 0.25, -1.0)
-  coefficients
-}
-
 test "a supported harmonic that was never set reads as zero" {
-  coefficients = with_one_harmonic()
+  coefficients = only(3, 1, 0.25, -1.0)
   (degree, order) = each((2, 1), (4, 1), (100_000, 0), (100_000, 100_000))
   expect coefficients.get(3, 1) == Complex { re: 0.25, im: -1.0 }
   expect coefficients.get(degree, order) == Complex {}
 }
 
 test "reading a harmonic that doesn't exist is refused" {
-  coefficients = each(with_one_harmonic(), Coefficients.new())
+  coefficients = each(only(3, 1, 0.25, -1.0), Coefficients.new())
   (degree, order) = each(
     (1, 3),
     (3, -1),
@@ -72,7 +68,7 @@ test "reading a harmonic that doesn't exist is refused" {
 }
 
 test "reading above the highest degree is refused, whatever the order" {
-  coefficients = each(with_one_harmonic(), Coefficients.new())
+  coefficients = each(only(3, 1, 0.25, -1.0), Coefficients.new())
   degree = each(100_001, Int.max_value())
   order = each(0, 200_000, Int.min_value(), Int.max_value())
   expect refusal_to_read(coefficients, degree, order) == Refusal.degree_too_high(degree)

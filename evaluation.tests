@@ -2,17 +2,12 @@ import math { tau }
 import random
 import ./harmonics { Complex, Latitude, harmonic }
 import ./plain { Term }
+import ./samples { only, random_complex, random_degrees, random_longitude, shuffled_indexes }
 
 type SmallDegree = Int where 0 <= it <= 400
 
 fn ring_at(degrees: F64, points: Size, longitude: F64 = 0.0) -> Ring {
   Ring { latitude: Latitude.from_degrees(degrees), points, first_longitude_radians: longitude }
-}
-
-fn only(degree: Int, order: Int, re: F64, im: F64 = 0.0) -> Coefficients {
-  var coefficients = Coefficients.new()
-  coefficients.set(degree, order, re, im)
-  coefficients
 }
 
 // Leaves out about a third of the orders, and of the other orders' degrees.
@@ -33,17 +28,6 @@ fn coefficients_of(terms: [Term]) -> Coefficients {
   var coefficients = Coefficients.new()
   for term in terms { coefficients.set(term.degree, term.order, term.re, term.im) }
   coefficients
-}
-
-// Favors repeats, mirror images, poles, and latitudes that are too close to differ in height.
-fn random_degrees(edit rng: random.Rng) -> F64 {
-  special = [0.0, 1e-200, 1e-12, 30.0, 89.999999999999, 89.9999999999999, 90.0]
-  angle = if rng.chance(0.5) { special[rng.below(special.size)] } else { 90.0 * rng.float() }
-  if rng.chance(0.5) { angle } else { -angle }
-}
-
-fn random_longitude(edit rng: random.Rng) -> F64 {
-  if rng.chance(0.5) { 0.0 } else { 20.0 * rng.float() - 10.0 }
 }
 
 fn bits_of(values: [F64]) -> List<u64> { values.map(value => value.bits()) }
@@ -75,10 +59,9 @@ test "a ring has the same bits alone, in any order and in any batch" (seed: u32)
   }
 
   alone = rings.map(ring => bits_of(evaluate(coefficients, [ring])[0]))
-  var order = List.filled_by(rings.size, i => i)
-  rng.shuffle(edit order)
-  together = evaluate(coefficients, order.map(i => rings[i]), 1 + rng.below(50))
-  expect together.map(values => bits_of(values)) == order.map(i => alone[i])
+  picks = shuffled_indexes(edit rng, rings.size)
+  together = evaluate(coefficients, picks.map(i => rings[i]), 1 + rng.below(50))
+  expect together.map(values => bits_of(values)) == picks.map(i => alone[i])
 }
 
 test "mirrored rings of one harmonic are exactly equal or opposite" (
@@ -265,10 +248,6 @@ fn matches_waves(values: [F64], waves: [Complex], first_longitude: F64, toleranc
   })
 }
 
-fn random_coefficient(edit rng: random.Rng, order: Int) -> Complex {
-  Complex { re: rng.normal(), im: if order == 0 { 0.0 } else { rng.normal() } }
-}
-
 // At 58 degrees, the orders from 1,173 up start below every float.
 test "a pattern with every coefficient up to degree 1,200 matches the plain version" {
   set_time_limit(120s)
@@ -279,7 +258,7 @@ test "a pattern with every coefficient up to degree 1,200 matches the plain vers
   for order in 0..=1_200 {
     values = angles.map(angle => plain.harmonics_up_to(1_200, order, angle))
     for degree in order..=1_200 {
-      coefficient = random_coefficient(edit rng, order)
+      coefficient = random_complex(edit rng, is_real: order == 0)
       coefficients.set(degree, order, coefficient.re, coefficient.im)
       for i in 0..angles.size { waves[i][order] += coefficient * values[i][degree - order] }
     }
@@ -296,7 +275,7 @@ test "an order with every degree up to the highest matches the plain version" {
   var rng = random.new(order), coefficients = Coefficients.new()
   var waves = List.filled(order + 1, Complex {})
   for at, value in plain.harmonics_up_to(100_000, order, angle) {
-    coefficient = random_coefficient(edit rng, order)
+    coefficient = random_complex(edit rng, is_real: order == 0)
     coefficients.set(order + at, order, coefficient.re, coefficient.im)
     waves[order] += coefficient * value
   }
@@ -312,7 +291,7 @@ test "every order shows on a ring, turned by the ring's first longitude" {
   var rng = random.new(2), coefficients = Coefficients.new(), waves = List<Complex>()
   for order in 0..=100_000 {
     degree = min(order + order % 3, 100_000)
-    coefficient = random_coefficient(edit rng, order)
+    coefficient = random_complex(edit rng, is_real: order == 0)
     coefficients.set(degree, order, coefficient.re, coefficient.im)
     waves.push(coefficient * harmonic(degree, order, latitude).to_float())
   }

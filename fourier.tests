@@ -1,10 +1,5 @@
 import random
-
-fn random_waves(count: Size) -> List<Complex> {
-  var rng = random.new(count), waves = List<Complex>()
-  for _ in 0..count { waves.push(Complex { re: rng.normal(), im: rng.normal() }) }
-  waves
-}
+import ./samples { random_complexes }
 
 fn RingPlan.values_of(self, waves: [Complex]) -> List<F64> {
   var folded = List.filled(@points, Complex {})
@@ -23,7 +18,8 @@ fn plain_value(waves: [Complex], point: Int, points: Int) -> F64 {
 }
 
 fn matches_plain_sums(count: Size, points: Size) -> Bool {
-  waves = random_waves(count)
+  var rng = random.new(count)
+  waves = random_complexes(edit rng, count)
   values = RingPlan.new(points).values_of(waves)
   values.size == points
     and points.all_below(
@@ -40,13 +36,15 @@ test "large rings match the plain sums" {
 }
 
 test "opposite waves give exactly opposite values" {
-  waves = random_waves(50)
+  var rng = random.new(50)
+  waves = random_complexes(edit rng, 50)
   plan = RingPlan.new(each(1, 2, 15, 24, 64))
   expect plan.values_of(waves.map(wave => -wave)) == plan.values_of(waves).map(value => -value)
 }
 
 fn has_plain_spectrum(points: Size) -> Bool {
-  values = random_waves(points).map(wave => wave.re)
+  var rng = random.new(points)
+  values = random_complexes(edit rng, points).map(wave => wave.re)
   spectrum = RingPlan.new(points).spectrum(values)
   spectrum.size == points and points.all_below(m => {
     var error = spectrum[m]
@@ -66,6 +64,7 @@ test "a large ring's spectrum matches the plain sums" {
 
 test "opposite values have exactly opposite spectra" {
   plan = RingPlan.new(each(1, 2, 15, 24, 64))
-  values = random_waves(plan.points).map(wave => wave.re)
+  var rng = random.new(plan.points)
+  values = random_complexes(edit rng, plan.points).map(wave => wave.re)
   expect plan.spectrum(values.map(value => -value)) == plan.spectrum(values).map(sum => -sum)
 }

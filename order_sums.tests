@@ -2,12 +2,7 @@ import random
 import ./latitude { Latitude }
 import ./plain
 import ./recurrence { Terms }
-
-fn random_column(edit rng: random.Rng, size: Size) -> List<Complex> {
-  var column = List<Complex>()
-  for _ in 0..size { column.push(Complex { re: rng.normal(), im: rng.normal() }) }
-  column
-}
+import ./samples { random_complexes }
 
 // What one lane of sum_lanes should give, by the recurrence that `harmonic` uses.
 fn sum_one_lane(steps: [Step], weights: [ByParity], start: Scaled, height: Int) -> ScaledSums {
@@ -31,7 +26,7 @@ test "each lane has the bits that it would have alone" (seed: u32, order: Degree
   var rng = random.new(seed)
   degree = min(order + extra, 100_000)
   steps = recurrence.steps_up_to(degree, order)
-  weights = weights_for(steps, random_column(edit rng, degree - order + 1))
+  weights = weights_for(steps, random_complexes(edit rng, degree - order + 1))
   var starts = [scaled.zero; lanes], heights: [Height; lanes] = [0; lanes]
   for lane in 0..lanes {
     degrees = match lane {
@@ -54,7 +49,7 @@ test "each lane has the bits that it would have alone" (seed: u32, order: Degree
 test "an order's sums match the plain version" {
   (order, size) = each((0, 1), (0, 2), (1, 3), (7, 40), (150, 301), (790, 1_500))
   var rng = random.new(size)
-  column = random_column(edit rng, size)
+  column = random_complexes(edit rng, size)
 
   // There's one full group of lanes, and part of another.
   angles = List.filled_by(19, i => 5.0 * F64(i))

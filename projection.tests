@@ -1,9 +1,8 @@
 import random
 import ./latitude { Latitude }
 import ./plain
+import ./samples { random_complex }
 import ./wide { Wide }
-
-fn random_wave(edit rng: random.Rng) -> Complex { Complex { re: rng.normal(), im: rng.normal() } }
 
 test "an order's coefficients match the plain version" {
   (order, size) = each((0, 1), (0, 2), (1, 3), (7, 40), (150, 301), (790, 1_500))
@@ -12,7 +11,7 @@ test "an order's coefficients match the plain version" {
 
   // There's one full group of lanes, and part of another.
   for angle in List.filled_by(19, i => 5.0 * F64(i)) {
-    (north, south) = (random_wave(edit rng), random_wave(edit rng))
+    (north, south) = (random_complex(edit rng), random_complex(edit rng))
     parallels.push(Latitude.from_degrees(angle).parallel)
     waves.push(Waves { north: Wide.new(north, -100), south: Wide.new(south, -100) })
     for at, value in plain.harmonics_up_to(order + size - 1, order, angle) {
