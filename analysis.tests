@@ -1,70 +1,15 @@
 import math { tau }
 import random
 import ./harmonics { Complex, Grid, Latitude }
-import ./plain { Point }
-import ./samples { only, random_degrees, random_longitude, shuffled_indexes }
-
-data Sky { rings: List<Ring> = [], weights: List<F64> = [], values: List<List<F64>> = [] }
-
-fn Sky.add(edit self, degrees: F64, weight: F64, values: [F64], longitude: F64 = 0.0) {
-  @add_at(Latitude.from_degrees(degrees), weight, values, longitude)
-}
-
-fn Sky.add_at(edit self, latitude: Latitude, weight: F64, values: [F64], longitude: F64 = 0.0) {
-  @rings.push(Ring { latitude, points: values.size, first_longitude_radians: longitude })
-  @weights.push(weight)
-  @values.push(copy values)
-}
-
-fn Sky.analysed(
-  self,
-  degree: Int,
-  lowest: Int = 0,
-  highest: Int? = none,
-  refinements: Int = 0,
-) -> Coefficients {
-  harmonics.analyse(@rings, @weights, @values, degree, lowest, highest, refinements)
-}
-
-fn is_near(value: Complex, re: F64, im: F64 = 0.0, tolerance: F64 = 1e-13) -> Bool {
-  (value.re - re).hypot(value.im - im) <= tolerance
-}
-
-fn bits_of(value: Complex) -> (u64, u64) { (value.re.bits(), value.im.bits()) }
-
-fn random_sky(edit rng: random.Rng, count: Size) -> Sky {
-  var sky = Sky {}
-  for _ in 0..count {
-    var values = List<F64>()
-    for _ in 0..rng.below(1 << rng.below(5)) { values.push(rng.normal()) }
-    weight = if rng.chance(0.5) { 1.0 } else { rng.normal() }
-    sky.add(random_degrees(edit rng), weight, values, random_longitude(edit rng))
-  }
-
-  sky
-}
-
-fn Sky.points(self) -> List<Point> {
-  var points = List<Point>()
-  for i, ring in @rings {
-    for j, value in @values[i] {
-      points.push(Point {
-        latitude_degrees: ring.latitude.degrees(),
-        longitude: ring.first_longitude_radians + tau * F64(j) / F64(ring.points),
-        weight: @weights[i],
-        value,
-      })
-    }
-  }
-
-  points
-}
+import ./plain
+import ./samples { only, two_harmonics }
+import ./sky_maps { SkyMap, all_bits, bits_of, is_near, one_point, own_rings, random_map }
 
 test "coefficients match the plain sum over the points" (seed: u32) {
   var rng = random.new(seed)
-  sky = random_sky(edit rng, rng.below(30))
+  map = random_map(edit rng, rng.below(30))
   degree = rng.below(12)
-  (pattern, points) = (sky.analysed(degree), sky.points())
+  (pattern, points) = (map.analysed(degree), map.points())
   for l in 0..=degree {
     expect pattern.get(l, 0).im == 0.0 and pattern.get(degree + 1, l) == Complex {}
     for m in 0..=l {
@@ -72,14 +17,6 @@ test "coefficients match the plain sum over the points" (seed: u32) {
       expect is_near(pattern.get(l, m), re, im, 1e-14 * F64(points.size))
     }
   }
-}
-
-fn own_rings() -> Sky {
-  var sky = Sky {}
-  sky.add(30.0, 2.0, [1.0, 2.0, 4.0], 0.5)
-  sky.add(-60.0, -0.5, [3.0])
-  sky.add(10.0, 7.0, [])
-  sky
 }
 
 test "rings of my own give their sums, even with too few points" {
@@ -98,16 +35,16 @@ test "a huge first longitude is as accurate as a small one" {
     (1e15, 1.8950122664117437, -0.7221269775349373),
     (-1e100, -2.0233559138564244, 0.13627071364365508),
   )
-  var sky = Sky {}
-  sky.add(30.0, 2.0, [1.0, 2.0, 4.0], longitude)
-  expect is_near(sky.analysed(3).get(3, 2), re, im)
+  var map = SkyMap {}
+  map.add(30.0, 2.0, [1.0, 2.0, 4.0], longitude)
+  expect is_near(map.analysed(3).get(3, 2), re, im)
 }
 
 test "a map of only the poles has only order 0" {
-  var sky = Sky {}
-  sky.add(90.0, 1.0, [1.0, 2.0, 4.0], 0.5)
-  sky.add(-90.0, 0.5, [6.0])
-  pattern = sky.analysed(3)
+  var map = SkyMap {}
+  map.add(90.0, 1.0, [1.0, 2.0, 4.0], 0.5)
+  map.add(-90.0, 0.5, [6.0])
+  pattern = map.analysed(3)
   for l, re in [2.8209479177387814, 1.9544100476116797, 6.3078313050504001, 2.9854106607209231] {
     expect is_near(pattern.get(l, 0), re)
     for m in 1..=l { expect pattern.get(l, m) == Complex {} }
@@ -127,95 +64,79 @@ test "an analysed pattern can be changed, inside and outside what was asked for"
 }
 
 test "no rings give zeros" {
-  expect Sky {}.analysed(3).by_order.flatten() == List.filled(10, Complex {})
+  expect SkyMap {}.analysed(3).by_order.flatten() == List.filled(10, Complex {})
 }
 
 test "a degree or an order is refused as in every other call" {
-  sky = own_rings()
-  expect sky.analysed(100_001) fails :degree_too_high(100_001)
-  expect sky.analysed(-1) fails :no_such_harmonic(-1, 0)
-  expect sky.analysed(4, 0, 5) fails :no_such_harmonic(4, 5)
-  expect sky.analysed(4, -1) fails :no_such_harmonic(4, -1)
-  expect sky.analysed(4, 5) fails :no_such_harmonic(4, 5)
-  expect sky.analysed(4, 0, -1) fails :no_such_harmonic(4, -1)
-  expect sky.analysed(4, 3, 2) fails :orders_reversed(3, 2)
+  map = own_rings()
+  expect map.analysed(100_001) fails :degree_too_high(100_001)
+  expect map.analysed(-1) fails :no_such_harmonic(-1, 0)
+  expect map.analysed(4, 0, 5) fails :no_such_harmonic(4, 5)
+  expect map.analysed(4, -1) fails :no_such_harmonic(4, -1)
+  expect map.analysed(4, 5) fails :no_such_harmonic(4, 5)
+  expect map.analysed(4, 0, -1) fails :no_such_harmonic(4, -1)
+  expect map.analysed(4, 3, 2) fails :orders_reversed(3, 2)
 }
 
 test "a map needs a weight and a row for each ring, and a value for each point" {
-  sky = own_rings()
-  expect Sky { ..sky, weights: [2.0, -0.5] }.analysed(4) fails :wrong_weight_count(2, 3)
-  expect Sky { ..sky, values: sky.values[..2] }.analysed(4) fails :wrong_row_count(2, 3)
-  expect Sky { ..sky, values: [[1.0, 2.0], [3.0], []] }.analysed(4) fails :wrong_row_length(0)
-  expect Sky { ..sky, values: [[1.0, 2.0, 4.0], [3.0], [0.0]] }.analysed(4) fails :wrong_row_length(
-    2
-  )
+  map = own_rings()
+  expect SkyMap { ..map, weights: [2.0, -0.5] }.analysed(4) fails :wrong_weight_count(2, 3)
+  expect SkyMap { ..map, values: map.values[..2] }.analysed(4) fails :wrong_row_count(2, 3)
+  expect SkyMap { ..map, values: [[1.0, 2.0], [3.0], []] }.analysed(4) fails :wrong_row_length(0)
+  expect SkyMap { ..map, values: [[1.0, 2.0, 4.0], [3.0], [0.0]] }.analysed(
+    4
+  ) fails :wrong_row_length(2)
 }
 
 test "a number that isn't finite is refused with its ring, even one that has no points" {
   bad = each(F64.nan(), F64.infinity(), -F64.infinity())
-  var sky = own_rings()
-  sky.rings[2].first_longitude_radians = bad
-  expect sky.analysed(4) fails :longitude_not_finite(2)
-  sky = Sky { ..own_rings(), weights: [2.0, -0.5, bad] }
-  expect sky.analysed(4) fails :weight_not_finite(2)
-  sky.values[1][0] = bad
-  expect sky.analysed(4) fails :value_not_finite(1)
+  var map = own_rings()
+  map.rings[2].first_longitude_radians = bad
+  expect map.analysed(4) fails :longitude_not_finite(2)
+  map = SkyMap { ..own_rings(), weights: [2.0, -0.5, bad] }
+  expect map.analysed(4) fails :weight_not_finite(2)
+  map.values[1][0] = bad
+  expect map.analysed(4) fails :value_not_finite(1)
 }
 
 // Returns the words that a request to degree 4 is refused in.
-fn Sky.refusal(self, lowest: Int = 0, highest: Int? = none, refinements: Int = 0) -> Text {
+fn SkyMap.refusal(self, lowest: Int = 0, highest: Int? = none, refinements: Int = 0) -> Text {
   _ = @analysed(4, lowest, highest, refinements) catch reason { return "{reason}" }
   "accepted"
 }
 
 test "several faults are refused one at a time, in a fixed order" {
-  var sky = Sky { weights: [F64.infinity()], values: [[1.0, 2.0]] }
-  sky.rings.push(Ring { latitude: Latitude.from_degrees(30.0), points: 2 })
-  sky.rings.push(Ring { latitude: Latitude.from_degrees(-60.0), points: 1 })
-  expect sky.refusal(3, 2, -1) == "the lowest order, 3, is above the highest, 2"
-  expect sky.refusal(refinements: -1) == "the number of refinements, -1, is negative"
-  expect sky.refusal() == "the number of weights, 1, isn't the number of rings, 2"
-  sky.weights.push(1.0)
-  expect sky.refusal() == "the number of rows of values, 1, isn't the number of rings, 2"
-  sky.values.push([F64.nan()])
-  expect sky.refusal() == "the weight of ring 0 isn't finite"
-  sky.weights[0] = 1.0
-  expect sky.refusal() == "a value on ring 1 isn't finite"
+  var map = SkyMap { weights: [F64.infinity()], values: [[1.0, 2.0]] }
+  map.rings.push(Ring { latitude: Latitude.from_degrees(30.0), points: 2 })
+  map.rings.push(Ring { latitude: Latitude.from_degrees(-60.0), points: 1 })
+  expect map.refusal(3, 2, -1) == "the lowest order, 3, is above the highest, 2"
+  expect map.refusal(refinements: -1) == "the number of refinements, -1, is negative"
+  expect map.refusal() == "the number of weights, 1, isn't the number of rings, 2"
+  map.weights.push(1.0)
+  expect map.refusal() == "the number of rows of values, 1, isn't the number of rings, 2"
+  map.values.push([F64.nan()])
+  expect map.refusal() == "the weight of ring 0 isn't finite"
+  map.weights[0] = 1.0
+  expect map.refusal() == "a value on ring 1 isn't finite"
 }
 
 test "a sum that overflows is refused" {
-  var sky = own_rings()
-  sky.values[0].fill(1.7e308)
-  expect sky.analysed(4) fails :overflow
-}
-
-fn all_bits(pattern: Coefficients) -> List<(u64, u64)> {
-  pattern.by_order.flatten().map(value => bits_of(value))
-}
-
-fn Sky.picked(self, picks: [Int]) -> Sky {
-  Sky {
-    rings: picks.map(i => @rings[i]),
-    weights: picks.map(i => @weights[i]),
-    values: picks.map(i => @values[i]),
-  }
-}
-
-fn Sky.shuffled(self, edit rng: random.Rng) -> Sky {
-  @picked(shuffled_indexes(edit rng, @rings.size))
+  var map = own_rings()
+  map.values[0].fill(1.7e308)
+  expect map.analysed(4) fails :overflow
 }
 
 test "all 24 orders of four rings give the same bits" {
-  var sky = Sky {}
-  for value in [1e16, 1.0, -1e16] { sky.add(20.0, 1.0, [value]) }
-  sky.add(-20.0, 1.0, [3.0])
+  var map = SkyMap {}
+  for value in [1e16, 1.0, -1e16] { map.add(20.0, 1.0, [value]) }
+  map.add(-20.0, 1.0, [3.0])
   var left: List<Int> = [0, 1, 2, 3]
   picks = [left.remove(each(0..4)), left.remove(each(0..3)), left.remove(each(0..2)), left[0]]
-  expect all_bits(sky.picked(picks).analysed(3)) == all_bits(sky.analysed(3))
+  expect all_bits(map.picked(picks).analysed(3)) == all_bits(map.analysed(3))
 }
 
 test "rings that differ in just one thing give the same bits in any order" (seed: u32) {
-  var rng = random.new(seed), sky = Sky {}
+  var rng = random.new(seed), map = SkyMap {}
   what = each("latitude", "hemisphere", "weight", "points", "last value", "longitude")
   for i in 0..12 {
     var degrees = 0.1, weight = 0.3, values: List<F64> = [0.7, -0.2], longitude = 0.9
@@ -229,39 +150,29 @@ test "rings that differ in just one thing give the same bits in any order" (seed
       else => longitude = rng.normal()
     }
 
-    sky.add(degrees, weight, values, longitude)
+    map.add(degrees, weight, values, longitude)
   }
 
-  expect all_bits(sky.shuffled(edit rng).analysed(3)) == all_bits(sky.analysed(3))
+  expect all_bits(map.shuffled(edit rng).analysed(3)) == all_bits(map.analysed(3))
 }
 
-// The larger sky has enough parallels for two batches.
+// The larger map has enough parallels for two batches.
 test "a coefficient has the same bits in any order of rings, with any degree and orders" (
   seed: u32,
 ) {
   var rng = random.new(seed)
-  sky = random_sky(edit rng, each(40, 2_000))
-  shuffled = sky.shuffled(edit rng)
+  map = random_map(edit rng, each(40, 2_000))
+  shuffled = map.shuffled(edit rng)
   degree = rng.below(9)
   highest = rng.below(degree + 1)
   lowest = rng.below(highest + 1)
-  (whole, part) = (sky.analysed(9), shuffled.analysed(degree, lowest, highest))
+  (whole, part) = (map.analysed(9), shuffled.analysed(degree, lowest, highest))
   for l in 0..=9 {
     for m in 0..=l {
       expected = if l <= degree and lowest <= m <= highest { whole.get(l, m) } else { Complex {} }
       expect bits_of(part.get(l, m)) == bits_of(expected)
     }
   }
-}
-
-fn Sky.on(grid: Grid, pattern: Coefficients) -> Sky {
-  Sky { rings: grid.rings, weights: grid.weights, values: harmonics.evaluate(pattern, grid.rings) }
-}
-
-fn two_harmonics() -> Coefficients {
-  var pattern = only(3, 1, 0.25, -1.0)
-  pattern.set(8, 0, 1.0)
-  pattern
 }
 
 fn is_within(found: Coefficients, expected: Coefficients, degree: Int, tolerance: F64) -> Bool {
@@ -271,13 +182,13 @@ fn is_within(found: Coefficients, expected: Coefficients, degree: Int, tolerance
 }
 
 test "two harmonics come back from Gauss-Legendre" {
-  back = Sky.on(Grid.gauss_legendre(8), two_harmonics()).analysed(8)
+  back = SkyMap.on(Grid.gauss_legendre(8), two_harmonics()).analysed(8)
   expect is_within(back, two_harmonics(), 8, 1e-13)
   expect back.get(3, 0) == Complex {} and back.get(8, 1) == Complex {}
 }
 
 test "two harmonics come back roughly from HEALPix" {
-  back = Sky.on(Grid.healpix(4), two_harmonics()).analysed(8)
+  back = SkyMap.on(Grid.healpix(4), two_harmonics()).analysed(8)
   expect is_near(back.get(3, 1), 0.25098161796230532, -1.0039264718492213)
   expect is_near(back.get(8, 0), 0.9438826692774861)
     and is_near(back.get(0, 0), -0.0090963197679758)
@@ -303,12 +214,12 @@ test "any pattern comes back from its Gauss-Legendre grid" {
     }
   }
 
-  back = Sky.on(Grid.gauss_legendre(degree), pattern).analysed(degree)
+  back = SkyMap.on(Grid.gauss_legendre(degree), pattern).analysed(degree)
   expect is_within(back, pattern, degree, 1e-14 * F64(degree + 2).pow(1.5) * size)
 }
 
 // Returns a random map that's equal on mirrored rings, or opposite if the sign is negative.
-fn mirrored_sky(edit rng: random.Rng, grid: Grid, sign: F64) -> Sky {
+fn mirrored_map(edit rng: random.Rng, grid: Grid, sign: F64) -> SkyMap {
   var values = List<List<F64>>()
   for i, ring in grid.rings {
     across = grid.rings.size - 1 - i
@@ -329,17 +240,13 @@ fn mirrored_sky(edit rng: random.Rng, grid: Grid, sign: F64) -> Sky {
     values.push(row)
   }
 
-  Sky { rings: grid.rings, weights: grid.weights, values }
+  SkyMap { rings: grid.rings, weights: grid.weights, values }
 }
 
 fn has_only_parity(pattern: Coefficients, degree: Int, parity: Int) -> Bool {
   (degree + 1).all_below(l => (l + 1).all_below(m => {
     (l + m) % 2 == parity or pattern.get(l, m) == Complex {}
   }))
-}
-
-fn Sky.weighted(self, factor: F64) -> Sky {
-  Sky { ..self, weights: @weights.map(weight => weight * factor) }
 }
 
 test "a mirrored map has exactly nothing of the other parity" (seed: u32) {
@@ -351,18 +258,12 @@ test "a mirrored map has exactly nothing of the other parity" (seed: u32) {
   }
 
   (sign, parity) = each((1.0, 0), (-1.0, 1))
-  sky = mirrored_sky(edit rng, grid, sign)
+  map = mirrored_map(edit rng, grid, sign)
 
   // The smaller grids can't settle degree 24, so with their own weights refinements would diverge.
   (degree, factor, refinements) = each((24, 1.0, 0), (24, 0.01, 2), (grid.rings.size / 2, 1.0, 2))
-  pattern = sky.weighted(factor).analysed(degree, refinements: refinements)
+  pattern = map.weighted(factor).analysed(degree, refinements: refinements)
   expect has_only_parity(pattern, degree, parity) and pattern.get(parity, 0) != Complex {}
-}
-
-fn one_point(degrees: F64, weight: F64, value: F64) -> Sky {
-  var sky = Sky {}
-  sky.add(degrees, weight, [value])
-  sky
 }
 
 test "a harmonic that starts at 7e-14621 counts in full" {
@@ -379,32 +280,32 @@ test "a large value brings out a harmonic that's below every float" {
 
 // Each ring gives a fiftieth of the smallest float, and each batch about ten.
 test "terms that are each below every float add up" {
-  var sky = Sky {}
-  for i in 0..2_000 { sky.add(F64(i) / 25.0, 0.0625, [5e-324]) }
-  expect sky.analysed(0).get(0, 0).re == 5e-324 * (125.0 / (2.0 * tau).sqrt()).round()
+  var map = SkyMap {}
+  for i in 0..2_000 { map.add(F64(i) / 25.0, 0.0625, [5e-324]) }
+  expect map.analysed(0).get(0, 0).re == 5e-324 * (125.0 / (2.0 * tau).sqrt()).round()
 }
 
 test "a huge ring doesn't hide a tiny one, in a coefficient that it adds nothing to" {
   tiny = one_point(30.0, 1.0, 1e-300)
-  var sky = copy tiny
-  sky.add(each(30.0, -30.0, 50.0), 1e200, [1e200, 1e200, 1e200, 1e200])
-  sky.add(90.0, 1e300, [1e300])
-  expect all_bits(sky.analysed(5, 1, 3)) == all_bits(tiny.analysed(5, 1, 3))
+  var map = copy tiny
+  map.add(each(30.0, -30.0, 50.0), 1e200, [1e200, 1e200, 1e200, 1e200])
+  map.add(90.0, 1e300, [1e300])
+  expect all_bits(map.analysed(5, 1, 3)) == all_bits(tiny.analysed(5, 1, 3))
 }
 
 test "a huge real part doesn't hide a tiny imaginary one from another latitude" {
-  var sky = one_point(30.0, 1.0, 1e280)
-  sky.add(60.0, 1.0, [1e-280], 1.0)
-  Complex { re, im } = sky.analysed(1).get(1, 1)
+  var map = one_point(30.0, 1.0, 1e280)
+  map.add(60.0, 1.0, [1e-280], 1.0)
+  Complex { re, im } = map.analysed(1).get(1, 1)
   expect (re / -2.9920671030107452e279 - 1.0).abs() <= 1e-13
   expect (im / 1.4536165110050562e-281 - 1.0).abs() <= 1e-13
 }
 
 test "a huge real part doesn't hide a tiny imaginary one from the same latitude, or its mirror" {
   (huge, tiny) = each((1e170, 1e-170), (1e160, 1e-160))
-  var sky = one_point(30.0, 1.0, huge)
-  sky.add(each(30.0, -30.0), 1.0, [tiny], 1.0)
-  Complex { re, im } = sky.analysed(1).get(1, 1)
+  var map = one_point(30.0, 1.0, huge)
+  map.add(each(30.0, -30.0), 1.0, [tiny], 1.0)
+  Complex { re, im } = map.analysed(1).get(1, 1)
   expect (re / huge + 0.29920671030107452).abs() <= 1e-13
   expect (im / tiny - 0.25177376517817615).abs() <= 1e-13
 }
@@ -413,21 +314,21 @@ test "a huge real part doesn't hide a tiny imaginary one from the same latitude,
 // only to the imaginary ones, if they have their latitude to themselves.
 test "each part of a coefficient is right, however large the other is" (seed: u32) {
   var rng = random.new(seed)
-  small = random_sky(edit rng, 1 + rng.below(24))
+  small = random_map(edit rng, 1 + rng.below(24))
   (is_real_huge, bits, huge_bits) = (each(true, false), rng.below(950), each(100, 500, 900))
-  var sky = small.times(F64(1).ldexp(-bits))
+  var map = small.times(F64(1).ldexp(-bits))
   for i in 0..=rng.below(3) {
     huge = rng.normal().ldexp(huge_bits + rng.below(100))
     if is_real_huge {
       latitude = small.rings[rng.below(small.rings.size)].latitude
       places = [latitude, latitude.mirrored(), Latitude.from_degrees(90.0 * rng.float())]
-      sky.add_at(places[rng.below(3)], 1.0, [huge])
+      map.add_at(places[rng.below(3)], 1.0, [huge])
     } else {
-      for sign in [1.0, -1.0] { sky.add(41.0 + F64(i), 1.0, [sign * huge], sign) }
+      for sign in [1.0, -1.0] { map.add(41.0 + F64(i), 1.0, [sign * huge], sign) }
     }
   }
 
-  (pattern, points) = (sky.analysed(5), small.points())
+  (pattern, points) = (map.analysed(5), small.points())
   for l in 0..=5 {
     for m in 0..=l {
       (found, (re, im)) = (pattern.get(l, m).ldexp(bits), plain.coefficient_of(points, l, m))
@@ -440,15 +341,15 @@ test "each part of a coefficient is right, however large the other is" (seed: u3
 // The imaginary part is in proportion to so small a longitude.
 test "one point gives both parts in full, however far apart they are" {
   (value, longitude) = (each(1e100, 1e300), each(1e-200, 1e-305, 1e-315, 5e-324))
-  var sky = Sky {}
-  sky.add(30.0, 1.0, [value], longitude)
-  Complex { re, im } = sky.analysed(1).get(1, 1)
+  var map = SkyMap {}
+  map.add(30.0, 1.0, [value], longitude)
+  Complex { re, im } = map.analysed(1).get(1, 1)
   expect (im / (-re * longitude) - 1.0).abs() <= 1e-14
 }
 
 test "a coefficient has the same bits, whether or not others are huge" {
-  sky = one_point(71.0, 1.0, 1e280)
-  (all, one) = (sky.analysed(1_250), sky.analysed(1_220, 1_220))
+  map = one_point(71.0, 1.0, 1e280)
+  (all, one) = (map.analysed(1_250), map.analysed(1_220, 1_220))
   expect all.get(0, 0).re > 1e279 and 0.0 < one.get(1_220, 1_220).re < 1e-310
   expect bits_of(all.get(1_220, 1_220)) == bits_of(one.get(1_220, 1_220))
 }
@@ -456,7 +357,7 @@ test "a coefficient has the same bits, whether or not others are huge" {
 test "both grids accept values of 1e280, even at the highest degree" {
   grid = each(Grid.gauss_legendre(0), Grid.gauss_legendre(5), Grid.healpix(1), Grid.healpix(3))
   values = grid.rings.map(ring => List.filled(ring.points, 1e280))
-  pattern = Sky { rings: grid.rings, weights: grid.weights, values }.analysed(100_000, 0, 0)
+  pattern = SkyMap { rings: grid.rings, weights: grid.weights, values }.analysed(100_000, 0, 0)
   expect is_near(pattern.get(0, 0) / 1e280, (2.0 * tau).sqrt())
 }
 
@@ -465,24 +366,24 @@ test "both grids accept values of 1e280, even at the highest degree" {
 test "at any size, a coefficient is rounded only once, and refused only if it doesn't fit" (
   seed: u32,
 ) {
-  var rng = random.new(seed), sky = Sky {}
+  var rng = random.new(seed), map = SkyMap {}
   for _ in 0..=rng.below(20) {
     var values = List<F64>()
     for _ in 0..=rng.below(9) { values.push(F64(rng.below(15) - 7)) }
-    sky.add(120.0 * rng.float() - 60.0, F64(rng.below(15) - 7), values, rng.normal())
+    map.add(120.0 * rng.float() - 60.0, F64(rng.below(15) - 7), values, rng.normal())
   }
 
   // The smallest floats, the largest, where the high lift overflows, and anywhere.
   bits = each(-1_090, 990, 820, rng.below(4_000) - 2_100) + rng.below(40)
   (least, most) = (max(-1_074, bits - 1_020), min(1_020, bits + 1_074))
   weight_bits = least + rng.below(most - least + 1)
-  magnified = Sky {
-    rings: sky.rings,
-    weights: sky.weights.map(weight => weight.ldexp(weight_bits)),
-    values: sky.values.map(row => row.map(value => value.ldexp(bits - weight_bits))),
+  magnified = SkyMap {
+    rings: map.rings,
+    weights: map.weights.map(weight => weight.ldexp(weight_bits)),
+    values: map.values.map(row => row.map(value => value.ldexp(bits - weight_bits))),
   }
 
-  expected = sky.analysed(7).by_order.flatten().map(value => value.ldexp(bits))
+  expected = map.analysed(7).by_order.flatten().map(value => value.ldexp(bits))
   if expected.all(value => value.is_finite()) {
     expect magnified.analysed(7).by_order.flatten() == expected
   } else {
@@ -491,7 +392,7 @@ test "at any size, a coefficient is rounded only once, and refused only if it do
 }
 
 test "three refinements bring two harmonics closer on HEALPix" {
-  back = Sky.on(Grid.healpix(4), two_harmonics()).analysed(8, refinements: 3)
+  back = SkyMap.on(Grid.healpix(4), two_harmonics()).analysed(8, refinements: 3)
   expect is_near(back.get(3, 1), 0.24999998106648541, -0.99999992426594163)
   expect is_near(back.get(8, 0), 0.99967523492432224)
     and is_near(back.get(0, 0), -0.0000701036902821)
@@ -501,38 +402,22 @@ test "three refinements bring two harmonics closer on HEALPix" {
 test "some of a map's orders can be refined without the others" {
   var pattern = two_harmonics()
   pattern.set(5, 2, 0.5, 0.5)
-  back = Sky.on(Grid.healpix(4), pattern).analysed(8, 1, 2, refinements: 3)
+  back = SkyMap.on(Grid.healpix(4), pattern).analysed(8, 1, 2, refinements: 3)
   expect is_near(back.get(3, 1), 0.24999999723041713, -0.99999998892166852)
   expect is_near(back.get(5, 2), 0.49999946698765406, 0.49999977510155511)
   expect back.get(8, 0) == Complex {}
 }
 
-// Returns what a pattern leaves of the map.
-fn Sky.less(self, pattern: Coefficients) -> Sky {
-  fitted = harmonics.evaluate(pattern, @rings)
-  left = List.filled_by(fitted.size, i => {
-    List.filled_by(fitted[i].size, j => @values[i][j] - fitted[i][j])
-  })
-
-  Sky { ..self, values: left }
-}
-
-fn Sky.size(self) -> F64 { plain.size_of(@points()) }
-
-fn Sky.times(self, factor: F64) -> Sky {
-  Sky { ..self, values: @values.map(row => row.map(value => value * factor)) }
-}
-
 // With the heavier weights, many of these maps diverge.
 test "a refinement adds the analysis of what's left, in any order of rings" (seed: u32) {
   var rng = random.new(seed)
-  sky = random_sky(edit rng, rng.below(30)).weighted(each(1.0, 0.01))
+  map = random_map(edit rng, rng.below(30)).weighted(each(1.0, 0.01))
   (lowest, highest) = (rng.below(3), 2 + rng.below(4))
-  var expected = sky.analysed(5, lowest, highest)
-  shuffled = sky.shuffled(edit rng)
+  var expected = map.analysed(5, lowest, highest)
+  shuffled = map.shuffled(edit rng)
   for count in 1..=3 {
-    left = sky.less(expected)
-    if left.size() > 2.0 * sky.size() {
+    left = map.less(expected)
+    if left.size() > 2.0 * map.size() {
       expect shuffled.analysed(5, lowest, highest, count) fails :refinements_diverge
       return
     }
@@ -554,21 +439,21 @@ test "a refinement adds the analysis of what's left, in any order of rings" (see
 // The first pattern leaves 1.94 times the map's size, and the second 4.11 times.
 test "refinements that run away are refused, at any size of map" {
   factor = each(1.0, 1e250, 1e-250)
-  sky = Sky.on(Grid.healpix(4), only(3, 1, 0.25, -1.0)).times(factor)
-  (first, second) = (sky.analysed(24).get(3, 1), sky.analysed(24, refinements: 1).get(3, 1))
+  map = SkyMap.on(Grid.healpix(4), only(3, 1, 0.25, -1.0)).times(factor)
+  (first, second) = (map.analysed(24).get(3, 1), map.analysed(24, refinements: 1).get(3, 1))
   expect is_near(first / factor, 0.25098161796230532, -1.0039264718492213)
   expect is_near(second / factor, -0.22173206446499453, 0.88692825785997811)
-  expect sky.analysed(24, refinements: each(2, 3, 30)) fails :refinements_diverge
+  expect map.analysed(24, refinements: each(2, 3, 30)) fails :refinements_diverge
   expect "{Refusal.refinements_diverge}".contains("the refinements diverge")
 }
 
 test "refinements that don't diverge, or don't yet, are accepted" {
-  sky = Sky.on(Grid.healpix(4), only(3, 1, 0.25, -1.0))
-  expect is_near(sky.analysed(8, refinements: 200).get(3, 1), 0.25, -1.0)
-  drifting = sky.analysed(16, refinements: 3).get(3, 1)
+  map = SkyMap.on(Grid.healpix(4), only(3, 1, 0.25, -1.0))
+  expect is_near(map.analysed(8, refinements: 200).get(3, 1), 0.25, -1.0)
+  drifting = map.analysed(16, refinements: 3).get(3, 1)
   expect is_near(drifting, 0.24393895364800792, -0.97575581459203166)
-  expect sky.analysed(16, refinements: 30) fails :refinements_diverge
-  expect sky.times(0.0).analysed(24, refinements: 3).by_order.flatten()
+  expect map.analysed(16, refinements: 30) fails :refinements_diverge
+  expect map.times(0.0).analysed(24, refinements: 3).by_order.flatten()
     == List.filled(325, Complex {})
 }
 
@@ -585,23 +470,23 @@ test "a refinement may begin with up to twice the map, whatever the signs" {
 // of the values are often far outside the floats.
 test "refinements are refused just if one begins with more than twice the map" (seed: u32) {
   var rng = random.new(seed)
-  var sky = random_sky(edit rng, 1 + rng.below(8)).weighted(2.0 * rng.float())
+  var map = random_map(edit rng, 1 + rng.below(8)).weighted(2.0 * rng.float())
   degree = rng.below(6)
 
   // One ring has a huge value and no size. The other has a size, but adds next to nothing to a sum.
   bits = rng.below(200)
-  sky.add(10.0, 0.0, [1e60])
-  sky.add(-40.0, rng.normal().ldexp(-2 * bits), [rng.normal().ldexp(bits)])
+  map.add(10.0, 0.0, [1e60])
+  map.add(-40.0, rng.normal().ldexp(-2 * bits), [rng.normal().ldexp(bits)])
 
-  other = sky.shuffled(edit rng).times(F64(1).ldexp(rng.below(1_600) - 800))
+  other = map.shuffled(edit rng).times(F64(1).ldexp(rng.below(1_600) - 800))
   var has_diverged = false
   for count in 0..8 {
     if has_diverged {
-      expect sky.analysed(degree, refinements: count) fails :refinements_diverge
+      expect map.analysed(degree, refinements: count) fails :refinements_diverge
       expect other.analysed(degree, refinements: count) fails :refinements_diverge
     } else {
       expect other.analysed(degree, refinements: count) succeeds
-      has_diverged = sky.less(sky.analysed(degree, refinements: count)).size() > 2.0 * sky.size()
+      has_diverged = map.less(map.analysed(degree, refinements: count)).size() > 2.0 * map.size()
     }
   }
 }
@@ -613,17 +498,17 @@ test "negative refinements are refused" {
 // These overflow in evaluating the pattern.
 test "a refinement that overflows is refused" {
   (weight, value) = each((1e150, 1e150), (-1e-12, F64.max_value()))
-  sky = one_point(20.0, weight, value)
-  expect sky.analysed(0) succeeds
-  expect sky.analysed(0, refinements: 1) fails :overflow
+  map = one_point(20.0, weight, value)
+  expect map.analysed(0) succeeds
+  expect map.analysed(0, refinements: 1) fails :overflow
 }
 
 // The heavy rings cancel in the map, but not in what's left of it, which is about as large.
 test "a refinement is refused if analysing what's left overflows" {
-  var sky = one_point(50.0, 1.0, 1e20)
-  for value in [1e20, -1e20] { sky.add(20.0, 1e300, [value]) }
-  expect sky.analysed(0) succeeds
-  expect sky.analysed(0, refinements: 1) fails :overflow
+  var map = one_point(50.0, 1.0, 1e20)
+  for value in [1e20, -1e20] { map.add(20.0, 1e300, [value]) }
+  expect map.analysed(0) succeeds
+  expect map.analysed(0, refinements: 1) fails :overflow
 }
 
 test "a refinement that diverges is refused before it can overflow" {
@@ -643,10 +528,10 @@ test "a map's size may be far above or below every float" {
 
 // The second ring has no weight, so it's only what's left of it that's too large.
 test "what's left of a map is refused if it overflows" {
-  var sky = one_point(0.0, 1.0, -1e288)
-  sky.add(0.0, 0.0, [F64.max_value()])
-  expect harmonics.evaluate(sky.analysed(400), sky.rings) succeeds
-  expect sky.analysed(400, refinements: 1) fails :overflow
+  var map = one_point(0.0, 1.0, -1e288)
+  map.add(0.0, 0.0, [F64.max_value()])
+  expect harmonics.evaluate(map.analysed(400), map.rings) succeeds
+  expect map.analysed(400, refinements: 1) fails :overflow
 }
 
 // The odd harmonics are in proportion to the sine, which here is 8.6e-326.
@@ -658,16 +543,16 @@ test "a latitude's sine that's below every float counts in full" {
 
 test "a huge ring on the equator doesn't hide a tiny one, in the odd harmonics" {
   tiny = one_point(30.0, 1.0, 1e-300)
-  var sky = copy tiny
-  sky.add(0.0, 1.0, [1e300])
-  expect sky.analysed(1).get(1, 0) == tiny.analysed(1).get(1, 0)
+  var map = copy tiny
+  map.add(0.0, 1.0, [1e300])
+  expect map.analysed(1).get(1, 0) == tiny.analysed(1).get(1, 0)
 }
 
 test "rings at colatitudes give their sums" {
-  var sky = Sky {}
-  sky.add_at(Latitude.from_colatitude_degrees(60.0), 2.0, [1.0, 2.0, 4.0], 0.5)
-  sky.add_at(Latitude.from_colatitude_degrees(150.0), -0.5, [3.0])
-  pattern = sky.analysed(4)
+  var map = SkyMap {}
+  map.add_at(Latitude.from_colatitude_degrees(60.0), 2.0, [1.0, 2.0, 4.0], 0.5)
+  map.add_at(Latitude.from_colatitude_degrees(150.0), -0.5, [3.0])
+  pattern = map.analysed(4)
   expect is_near(pattern.get(0, 0), 3.5261848971734768)
   expect is_near(pattern.get(2, 1), 0.1169330997082133, -1.6584785104034778)
 }
@@ -676,20 +561,20 @@ test "rings at colatitudes give their sums" {
 // doesn't overflow. The pole has the same height, and adds nothing above order 0.
 test "a ring at the smallest colatitudes counts in full" {
   degrees = each(5e-324, 1e-310, 1e-200, 1e-110)
-  var sky = one_point(90.0, 1.0, 1.0)
-  sky.add_at(Latitude.from_colatitude_degrees(degrees), 1e200, [1e200, -1e200])
-  pattern = sky.analysed(100_000, 0, 1)
+  var map = one_point(90.0, 1.0, 1.0)
+  map.add_at(Latitude.from_colatitude_degrees(degrees), 1e200, [1e200, -1e200])
+  pattern = map.analysed(100_000, 0, 1)
   expected = -2.0 * (degrees * 1e200) * 1e200 * (tau / 360.0) * (0.75 / tau).sqrt()
   expect is_near(pattern.get(1, 1) / expected, 1.0)
-  expect sky.analysed(100_000, 99_999).get(100_000, 99_999) == Complex {}
+  expect map.analysed(100_000, 99_999).get(100_000, 99_999) == Complex {}
 }
 
 test "rings that differ only in a tiny colatitude give the same bits in any order" (seed: u32) {
-  var rng = random.new(seed), sky = Sky {}
+  var rng = random.new(seed), map = SkyMap {}
   for _ in 0..12 {
-    sky.add_at(Latitude.from_colatitude_radians(1e-100 * rng.float()), 0.1, [0.7])
+    map.add_at(Latitude.from_colatitude_radians(1e-100 * rng.float()), 0.1, [0.7])
   }
 
-  expect all_bits(sky.shuffled(edit rng).analysed(3, refinements: 1))
-    == all_bits(sky.analysed(3, refinements: 1))
+  expect all_bits(map.shuffled(edit rng).analysed(3, refinements: 1))
+    == all_bits(map.analysed(3, refinements: 1))
 }

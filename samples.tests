@@ -10,6 +10,12 @@ pub fn only(degree: Int, order: Int, re: F64, im: F64 = 0.0) -> Coefficients {
   pattern
 }
 
+pub fn two_harmonics() -> Coefficients {
+  var pattern = only(3, 1, 0.25, -1.0)
+  pattern.set(8, 0, 1.0)
+  pattern
+}
+
 // Favors repeats, mirror images, poles, and latitudes that are too close to differ in height.
 pub fn random_degrees(edit rng: random.Rng) -> F64 {
   special = [0.0, 1e-200, 1e-12, 30.0, 89.999999999999, 89.9999999999999, 90.0]
