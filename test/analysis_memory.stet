@@ -1,7 +1,7 @@
 // Analyses very many rings, and then as many orders as take the most memory beside their pattern.
 
 import harmonics { Latitude, Ring }
-import unix { Process }
+import ./support/memory { peak_bytes }
 
 fn main() {
   many_rings()
@@ -28,9 +28,4 @@ fn many_rings() {
     found = sky.get(degree, degree)
     if (found.re - expected).hypot(found.im) > 1e-10 { panic("degree {degree} gave {found}") }
   }
-}
-
-fn peak_bytes() -> Int {
-  :ok(_, _, bytes) = Process.resource_usage() else panic("the peak memory can't be read")
-  bytes
 }

@@ -1,7 +1,7 @@
 // Measures what each call holds for each of very many rings, and compares that with README.md.
 
 import harmonics { Coefficients, Latitude, Ring }
-import unix { Process }
+import ./support/memory { peak_bytes }
 
 const readme: [u8] = embed "../README.md"
 const count = 4_000_000
@@ -36,9 +36,4 @@ fn compare(call: Str, before: Int) {
 fn stated_bytes(call: Str) -> Int {
   row = readme.cut_bytes("\n| {call} | ").1 else return 0
   row.cut(' ').0.to_int() else panic("the row for {call} has no number")
-}
-
-fn peak_bytes() -> Int {
-  :ok(_, _, bytes) = Process.resource_usage() else panic("the peak memory can't be read")
-  bytes
 }

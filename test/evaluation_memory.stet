@@ -1,7 +1,7 @@
 // Evaluates small patterns with many orders on many rings, and measures the memory that takes.
 
 import harmonics { Coefficients, Latitude, Ring, max_degree }
-import unix { Process }
+import ./support/memory { peak_bytes }
 
 fn main() {
   sky = starting_terms_up_to(max_degree)
@@ -40,11 +40,6 @@ fn starting_terms_up_to(highest: Int) -> Coefficients {
   var sky = Coefficients.new()
   for order in 0..=highest { sky.set(order, order, 1.0) }
   sky
-}
-
-fn peak_bytes() -> Int {
-  :ok(_, _, bytes) = Process.resource_usage() else panic("the peak memory can't be read")
-  bytes
 }
 
 fn bits_of(values: [F64]) -> List<u64> { values.map(value => value.bits()) }
