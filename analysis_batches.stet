@@ -27,10 +27,7 @@ internal fn lifted_columns(
   claim never panics
   claim wanted.is_filled_by(result)
 
-  var columns = List.filled_by(wanted.highest_order + 1, order => {
-    List.filled(if order < wanted.lowest_order { 0 } else { wanted.degree - order + 1 }, Complex {})
-  })
-
+  var columns = wanted.zero_columns()
   by_parallel = rows.chunks_by(row => row.ring.latitude.parallel)
   for batch in by_parallel.chunks(parallels_per_batch) {
     invariant wanted.is_filled_by(columns)

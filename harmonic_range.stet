@@ -21,3 +21,13 @@ internal spec fn HarmonicRange.is_filled_by(self, columns: [List<Complex>]) -> B
     column.size == if order < @lowest_order { 0 } else { @degree - order + 1 }
   }
 }
+
+// Returns a zero for each of the harmonics, in a column for each order up to the highest.
+internal fn HarmonicRange.zero_columns(self) -> List<List<Complex>> {
+  claim never panics
+  claim @is_filled_by(result)
+
+  List.filled_by(@highest_order + 1, order => {
+    List.filled(if order < @lowest_order { 0 } else { @degree - order + 1 }, Complex {})
+  })
+}
