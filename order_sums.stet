@@ -161,7 +161,7 @@ inline fn LaneSums.add(edit self, terms: LaneTerms, weight: ByParity) {
   }
 }
 
-pub LaneSums is Follower {
+LaneSums is Follower {
   inline fn follow(edit self, lane: Lane, has_moved: Bool) {
     @even_re[lane] = if has_moved { @even_re[lane] / scale_factor } else { @even_re[lane] }
     @even_im[lane] = if has_moved { @even_im[lane] / scale_factor } else { @even_im[lane] }
