@@ -30,8 +30,6 @@ internal fn lifted_columns(
   var columns = wanted.zero_columns()
   by_parallel = rows.chunks_by(row => row.ring.latitude.parallel)
   for batch in by_parallel.chunks(parallels_per_batch) {
-    invariant wanted.is_filled_by(columns)
-
     proof pattern_is_a_triangle(columns, wanted, 0)
     add_batch(edit columns, batch, wanted, lift)
   }

@@ -159,7 +159,7 @@ internal proof fn values_agree(plan: RingPlan, a: [Complex], b: [Complex], is_op
   claim plan.modeled(a).size == plan.points and plan.modeled(b).size == plan.points
   claim every j in 0..plan.points { agree(plan.modeled(a)[j], plan.modeled(b)[j], is_opposite) }
 
-  unfold plan.modeled(a)
+  unfold plan.modeled(a)  // The waves are folded first.
   unfold plan.modeled(b)  // Both sides take the same steps.
   folds_agree(a.size, a, b, plan.points, is_opposite)
   (folded_a, folded_b) =
@@ -167,7 +167,7 @@ internal proof fn values_agree(plan: RingPlan, a: [Complex], b: [Complex], is_op
 
   // What was folded is then transformed.
   unfold plan.modeled_from(folded_a)
-  unfold plan.modeled_from(folded_b)
+  unfold plan.modeled_from(folded_b)  // So is the other side.
   if plan.points % 2 == 1 {
     // A ring of odd size is transformed as it is.
     transforms_agree(plan.transform, folded_a, folded_b, is_opposite)
